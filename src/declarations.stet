@@ -1,0 +1,84 @@
+// Reads the lines that declare parts and features, such as
+//
+//     part petals on flowers
+//     feature petal colour on petals: white, yellow
+//     count petal number on petals
+//     measure petal length on petals: mm
+import unicode
+import ./flora { Feature, Kind }
+import ./syntax { Mistake }
+
+pub type Keyword = part | feature | count | measure
+
+// The features that have been declared so far.
+pub type Glossary { pub readonly features: List<Feature> = [], positions: Map<Text, Size> = Map() }
+
+pub fn Glossary.new() -> Glossary { Glossary {} }
+
+pub fn Glossary.find(self, name: Str) -> Size? { @positions.get(unicode.name_key(name)) }
+
+// `text` is the rest of the line after the keyword.
+pub fn Glossary.declare(edit self, keyword: Keyword, text: Str) {
+  (heading, details) = text.cut(':')
+  (name, place) = name_and_place(heading.trim())
+  if syntax.same_name(name, "plant") {
+    fail Mistake { message: "'plant' means the whole plant, and can't be declared" }
+  }
+
+  if @find(name) is not none { fail Mistake { message: "'{name}' is already declared" } }
+
+  feature = Feature { name, kind: read_kind(keyword, (details else "").trim()), part: @part(place) }
+  @positions[unicode.name_key(name)] = @features.size
+  @features.push(feature)
+}
+
+// The place is required, since a feature that was put on the whole plant by accident would be asked
+// about with no regard to its part.
+fn name_and_place(heading: Str) -> (Text, Text) {
+  words = heading.words().list()
+  on = words.find_last_where(word => word == "on") else 0
+  if on == 0 or on == words.size - 1 {
+    fail Mistake {
+      message: "expected a name and its part, as in 'NAME on leaves' or 'NAME on plant'",
+    }
+  }
+
+  (words[..on].join(" "), words[on + 1..].join(" "))
+}
+
+fn Glossary.part(self, place: Str) -> Size? {
+  if syntax.same_name(place, "plant") { return none }
+  at = @find(place) else fail Mistake { message: "no part called '{place}' is declared above" }
+  if @features[at].kind is not :part { fail Mistake { message: "'{place}' isn't a part" } }
+  at
+}
+
+fn read_kind(keyword: Keyword, details: Str) -> Kind {
+  match keyword {
+    :part | :count if not details.is_empty() => {
+      fail Mistake { message: "a {keyword.name} takes nothing after a colon" }
+    }
+    :part => :part
+    :count => :count
+    :feature => :choice(read_states(details))
+    :measure if details.is_empty() => fail Mistake { message: "expected a unit, as in ': mm'" }
+    :measure => :measure(details)
+  }
+}
+
+fn read_states(details: Str) -> List<Text> {
+  states = syntax.alternatives(details)
+  var seen = Set<Text>()
+  for state in states {
+    if state.is_empty() or state.has(',') {
+      fail Mistake { message: "expected a list of states, as in ': red, pink, white'" }
+    }
+
+    if syntax.same_name(state, "unknown") { fail Mistake { message: "'unknown' can't be a state" } }
+    if not seen.add(unicode.name_key(state)) {
+      fail Mistake { message: "'{state}' is listed twice" }
+    }
+  }
+
+  states
+}

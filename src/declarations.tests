@@ -1,0 +1,43 @@
+fn with_leaves() -> Glossary {
+  var glossary = Glossary.new()
+  glossary.declare(:part, "leaves on plant")
+  glossary.declare(:feature, "leaf shape on leaves: ovate, linear or lobed")
+  glossary
+}
+
+fn mistake_in(keyword: Keyword, text: Str) -> Text {
+  var glossary = with_leaves()
+  glossary.declare(keyword, text) catch mistake { return mistake.message }
+  "no mistake"
+}
+
+test "each kind of feature is declared on its part" {
+  var glossary = with_leaves()
+  glossary.declare(:count, "teeth on one side on Leaves")
+  glossary.declare(:measure, "height on plant: cm")
+  expect glossary.features == [
+    Feature { name: "leaves", kind: :part, part: none },
+    Feature { name: "leaf shape", kind: :choice(["ovate", "linear", "lobed"]), part: 0 },
+    Feature { name: "teeth on one side", kind: :count, part: 0 },
+    Feature { name: "height", kind: :measure("cm"), part: none },
+  ]
+  expect glossary.find("Leaf Shape") == 1
+}
+
+test "a feature needs a new name, and a part that's declared above it" {
+  expect mistake_in(:part, each("", "hairs", "hairs on", "on leaves"))
+    .starts_with("expected a name")
+  expect mistake_in(:part, "LEAVES on plant") == "'LEAVES' is already declared"
+  expect mistake_in(:part, "plant on plant").starts_with("'plant' means the whole plant")
+  expect mistake_in(:part, "hairs on hairs") == "no part called 'hairs' is declared above"
+  expect mistake_in(:part, "hairs on leaf shape") == "'leaf shape' isn't a part"
+}
+
+test "what follows the colon has to suit the kind" {
+  expect mistake_in(:count, "teeth on leaves: 3") == "a count takes nothing after a colon"
+  expect mistake_in(:measure, "height on plant") == "expected a unit, as in ': mm'"
+  expect mistake_in(:feature, "sap on plant: red, Red") == "'Red' is listed twice"
+  expect mistake_in(:feature, "sap on plant: red, unknown") == "'unknown' can't be a state"
+  states = each("", ":", ": red,", ": red,white", ": red, , white")
+  expect mistake_in(:feature, "sap on plant{states}").starts_with("expected a list of states")
+}

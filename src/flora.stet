@@ -1,0 +1,30 @@
+// What a file of descriptions says, once it has been read.
+import ./values { Value }
+
+pub type Kind = part | choice(states: List<Text>) | count | measure(unit: Text)
+
+// A part is a feature too, whose states are these two.
+pub const present: Value = 0
+pub const absent: Value = 1
+
+pub data Feature {
+  name: Text,
+  kind: Kind,
+  part: Size?,  // The position of the part that it's found on, or none for the whole plant.
+}
+
+// A part comes before the features that are found on it, so no part is on itself.
+pub type Features = List<Feature> where parts_come_first(it)
+
+pub fn parts_come_first(features: [Feature]) -> Bool {
+  every at, feature in features { (feature.part else -1) < at }
+}
+
+// Returns the states' names in the order of their values. A number has none.
+pub fn Feature.states(self) -> List<Text> {
+  match @kind {
+    :part => ["present", "absent"]
+    :choice(states) => states
+    :count | :measure(_) => []
+  }
+}
