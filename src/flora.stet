@@ -1,5 +1,5 @@
 // What a file of descriptions says, once it has been read.
-import ./values { Value }
+import ./values { Value, Values }
 
 pub type Kind = part | choice(states: List<Text>) | count | measure(unit: Text)
 
@@ -28,3 +28,15 @@ pub fn Feature.states(self) -> List<Text> {
     :count | :measure(_) => []
   }
 }
+
+// Returns every value that a specimen could show.
+pub fn Feature.all_values(self) -> Values {
+  match @kind {
+    :part => values.between(present, absent)
+    :choice(states) => values.between(0, states.size - 1)
+    :count | :measure(_) => values.between(0, values.unlimited)
+  }
+}
+
+// A measurement's value is its `units`.
+pub type Measurement = Decimal(6)

@@ -1,0 +1,68 @@
+// Reads what a description says about one feature, which is the text after the colon in
+//
+//     petal colour: white or pink
+//     petal length: 4-7.5 mm
+import ./flora { Feature, Measurement }
+import ./syntax { Mistake }
+import ./values { Range, Value, Values }
+
+// Returns none for "unknown".
+pub fn read_values(feature: Feature, text: Str) -> Values? {
+  if text.is_empty() { fail Mistake { message: "expected a value after the colon" } }
+  if syntax.same_name(text, "unknown") { return none }
+
+  values.merged(syntax.alternatives(text).map(item => match feature.kind {
+    :part | :choice(_) => read_state(feature, item)
+    :count => read_range(item, read_count)
+    :measure(unit) => read_measured_range(item, unit)
+  }))
+}
+
+fn read_state(feature: Feature, name: Str) -> Range {
+  states = feature.states()
+  at = states.find_where(state => syntax.same_name(state, name))
+    else fail Mistake { message: "'{name}' isn't a state of {feature.name}: {states.join(", ")}" }
+
+  Range { low: at, high: at }
+}
+
+// The unit may be left out. Any other unit is refused, since nothing is converted.
+fn read_measured_range(text: Str, unit: Str) -> Range {
+  read_range(text.trim_suffix(unit).trim(), number => read_measurement(number, unit))
+}
+
+// Reads "5", "5-8", "5–8", "5 to 8" or "5+".
+fn read_range(text: Str, read_number: fn(Str) -> Value fails Mistake) -> Range {
+  if text.strip_suffix("+") is some(least) {
+    return Range { low: read_number(least), high: values.unlimited }
+  }
+
+  hyphenated = text.replace("–", "-").replace(" to ", "-")
+  (from, to) = hyphenated.cut('-')
+  if from.is_empty() {
+    fail Mistake { message: "expected a number that's 0 or more" }
+  }
+
+  low = read_number(from.trim())
+  high = read_number((to else from).trim())
+  if low > high {
+    fail Mistake { message: "the range '{text}' runs backwards" }
+  }
+
+  Range { low, high }
+}
+
+fn read_count(text: Str) -> Value {
+  count = text.parse_digits(10)
+  if count is some(n) and n < values.unlimited { return Value(n) }
+  fail Mistake { message: "expected a whole number of up to 18 digits, but found '{text}'" }
+}
+
+fn read_measurement(text: Str, unit: Str) -> Value {
+  if text.is_empty() or not text.bytes.all(byte => byte.is_digit() or byte == '.') {
+    fail Mistake { message: "expected a number of {unit}, but found '{text}'" }
+  }
+
+  if Measurement.read(text) is some(n) and n.units < values.unlimited { return n.units }
+  fail Mistake { message: "expected up to 12 digits and 6 decimal places, but found '{text}'" }
+}
