@@ -40,3 +40,20 @@ pub fn Feature.all_values(self) -> Values {
 
 // A measurement's value is its `units`.
 pub type Measurement = Decimal(6)
+
+// `values` has what the species may show for each feature, supposing that it has the feature's
+// part.
+pub data Species { name: Text, values: List<Values> }
+
+pub data Flora { features: Features, species: List<Species> }
+
+// Returns the part that a feature is on, then the part which that is on, and so on.
+pub fn parts_of(features: [Feature], at: Size) -> List<Size> {
+  var parts = List<Size>(), inner = at
+  while features[inner].part is some(part) {
+    parts.push(part)
+    inner = part
+  }
+
+  parts
+}

@@ -1,0 +1,85 @@
+import ./flora { absent, present }
+import ./values { Values }
+
+// The features' positions are 0 to 3, and the next line is line 5.
+const glossary = """
+  part flowers on plant
+  part petals on flowers
+  feature colour on petals: red, white, blue
+  count number on petals
+
+  """
+
+fn values_in(lines: Str) -> List<Values> { parse(glossary + lines).species[0].values }
+
+fn problems_in(input: [u8]) -> List<Text> {
+  _ = parse(input) catch invalid { return invalid.problems.map(p => "{p.line}: {p.message}") }
+  []
+}
+
+fn problem_in(lines: Str) -> Text { problems_in(glossary + lines).join("\n") }
+
+test "a species has its genus's features, except where it says otherwise" {
+  genus = "genus A\n colour: red\n number: 5\n"
+  expect values_in(genus + "species A b")[2..] == [values.only(0), values.only(5)]
+  expect values_in(genus + "species A b\n colour: blue")[2..] == [values.only(2), values.only(5)]
+  expect values_in(genus + "species A b\n colour: unknown")[2] == values.between(0, 2)
+}
+
+test "a species takes nothing from another species or another genus" {
+  flora = parse(glossary + "genus A\n number: 5\nspecies A b\n number: 4\ngenus B\nspecies A c")
+  expect flora.species.map(species => species.name) == ["A b", "A c"]
+  expect flora.species[1].values[3] == values.only(5)
+}
+
+test "a part is implied by what's described on it, unless it has a statement of its own" {
+  either = values.between(present, absent)
+  there = values.only(present)
+  species = "genus A\nspecies A b\n"
+  expect values_in(species)[..2] == [either, either]
+  expect values_in(species + " colour: red")[..2] == [there, there]
+  expect values_in(species + " petals: present")[..2] == [there, there]
+  expect values_in(species + " colour: unknown")[..2] == [either, either]
+  expect values_in(species + " petals: absent")[..2] == [either, values.only(absent)]
+  expect values_in(species + " colour: red\n petals: present or absent")[..2] == [there, either]
+}
+
+test "a species may lack a part that its genus describes, but may not describe one that it lacks" {
+  expect values_in("genus A\n colour: red\nspecies A b\n petals: absent")[1] == values.only(absent)
+  expect problem_in("genus A\n flowers: absent\nspecies A b\n colour: red")
+    == "8: 'colour' is described, but line 6 says 'flowers: absent'"
+  expect problem_in("genus A\n petals: absent\nspecies A b\n petals: present\n colour: red") == ""
+}
+
+test "comments, blank lines, CR LF and a byte-order mark are ignored" {
+  text = glossary + "# Roses\n\ngenus A  # only one\nspecies  A \t b\n\tNumber : 5\n"
+  expect parse("\u{feff}" + text.replace("\n", "\r\n")).species
+    == parse(glossary + "genus A\nspecies A b\n number: 5").species
+}
+
+test "every bad statement is reported with its line" {
+  expect problems_in(glossary + "genus A\n color: red\n number 5\n number: 5\n number: 6") == [
+    "6: 'color' isn't declared above",
+    "7: expected 'FEATURE: VALUES'",
+    "9: 'number' is already given on line 8",
+  ]
+}
+
+test "reading stops at a bad heading" {
+  expect problem_in("species A b\n color: red") == "5: no genus called 'A' is described above"
+  expect problem_in("genus A b") == "5: a genus's name is one word"
+  expect problem_in("genus A\nspecies b").starts_with("6: expected a full name")
+  expect problem_in("genus A\nspecies A b\nspecies a B") == "7: 'a B' is already described"
+  expect problem_in("genus A\ncolour: red").starts_with("6: expected part, feature")
+}
+
+test "a statement can't follow a declaration" {
+  expect problem_in("genus A\npart leaves on plant\n colour: red")
+    == "7: an indented line belongs below a genus or a species"
+}
+
+test "input that isn't a list of species is refused" {
+  expect problems_in("") == ["1: the file describes no species"]
+  expect problems_in([0xff]) == ["1: the line isn't UTF-8"]
+  expect problems_in("genus A\u{1b}") == ["1: the line has a control character"]
+}
