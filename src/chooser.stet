@@ -1,0 +1,34 @@
+// Chooses what to ask next. This decides how long a key is and how easy it is to use. Whatever it
+// chooses, the key module sees that no specimen goes astray.
+import ./candidates { Candidate }
+import ./flora { Features }
+import ./splits { Split }
+import ./values { Values }
+
+// The first lead has these values of the feature, and the second lead has the others.
+pub data Question { feature: Size, first: Values }
+
+// Returns none if no feature tells any two of the candidates apart.
+pub fn choose(features: Features, group: [Candidate]) -> Question? {
+  var best: Question? = none, best_score = 0
+  for at in 0..features.size {
+    split = best_split(features, group, at) else continue
+    if split.pairs() > best_score {
+      best = Question { feature: at, first: split.first }
+      best_score = split.pairs()
+    }
+  }
+
+  best
+}
+
+// Only the candidates that can have the feature's part count, since the others won't be asked.
+fn best_split(features: Features, group: [Candidate], at: Size) -> Split? {
+  parts = flora.parts_of(features, at)
+  var tally = Map<Values, Int>()
+  for candidate in group {
+    if candidate.may_have_all(parts) { tally.increment(candidate.values[at]) }
+  }
+
+  splits.by_sets(tally)
+}

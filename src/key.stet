@@ -1,0 +1,90 @@
+// Builds a key, as a tree of paired choices.
+import ./candidates { Candidate, is_possible }
+import ./chooser { Question }
+import ./flora { Feature, Features, Flora, present }
+import ./specimens { Specimen, fits, shows }
+import ./values { Range, Value, Values, holds }
+
+pub type Key = ending(species: List<Size>) | couplet(feature: Size, first: Lead, second: Lead)
+
+// One of a couplet's two choices: a specimen that has one of these values goes on to `next`.
+pub data Lead { values: Values, next: Key }
+
+// Follows the key as a person would. They have to be able to see each feature that it asks about,
+// find just one of the two leads true, and reach an ending that names the species.
+pub spec fn identifies(features: [Feature], key: Key, specimen: Specimen, species: Size) -> Bool {
+  match key {
+    :ending(named) => named.has(species)
+    :couplet(at, first, second) => {
+      if not shows(features, specimen, at) { return false }
+      match (holds(first.values, specimen.values[at]), holds(second.values, specimen.values[at])) {
+        (true, false) => identifies(features, first.next, specimen, species)
+        (false, true) => identifies(features, second.next, specimen, species)
+        else => false
+      }
+    }
+  }
+}
+
+pub fn build(plants: Flora) -> Key {
+  claim every specimen: Specimen {
+    every at, species in plants.species {
+      if fits(plants.features, specimen, species.values) {
+        identifies(plants.features, result, specimen, at)
+      }
+    }
+  }
+
+  everyone = List.filled_by(plants.species.size, at => Candidate {
+    species: at,
+    values: plants.species[at].values,
+  })
+
+  grow(plants.features, everyone)
+}
+
+fn grow(features: Features, group: [Candidate]) -> Key {
+  claim every specimen: Specimen {
+    every species: Size {
+      if is_possible(features, group, specimen, species) {
+        identifies(features, result, specimen, species)
+      }
+    }
+  }
+
+  wanted = chooser.choose(features, group) else return :ending(group.map(each => each.species))
+  question = askable(features, group, wanted)
+  first = lead(features, group, question.feature, question.first)
+  second = lead(features, group, question.feature, values.outside(question.first))
+  :couplet(question.feature, first, second)
+}
+
+// If the question's part may be missing, this asks whether it's there instead.
+fn askable(features: Features, group: [Candidate], wanted: Question) -> Question {
+  part = candidates.unconfirmed_part(features, group, wanted.feature) else return wanted
+  Question { feature: part, first: values.only(present) }
+}
+
+// Takes the candidates that can have one of the offered values, so a variable species goes down
+// both leads. The lead only lists the values that they can have.
+fn lead(features: Features, group: [Candidate], at: Size, offered: [Range]) -> Lead {
+  claim every value: Value {
+    if holds(result.values, value) { holds(offered, value) }
+  }
+
+  claim every specimen: Specimen {
+    every species: Size {
+      if is_possible(features, group, specimen, species)
+          and shows(features, specimen, at)
+          and holds(offered, specimen.values[at]) {
+        holds(result.values, specimen.values[at])
+          and identifies(features, result.next, specimen, species)
+      }
+    }
+  }
+
+  Lead {
+    values: values.common(offered, candidates.possible_values(group, at)),
+    next: grow(features, candidates.narrowed(group, at, offered)),
+  }
+}

@@ -1,0 +1,68 @@
+import ./parser
+
+const glossary = """
+  part flowers on plant
+  part petals on flowers
+  feature colour on petals: red, white, blue, yellow
+  feature habit on plant: herb, shrub
+  genus X
+
+  """
+
+// Takes each species' statements with semicolons between them, and calls the species a, b, c…
+fn outline_of(descriptions: [Str]) -> Text {
+  var text = copy glossary
+  for at, statements in descriptions {
+    text.add("species X {at}\n {statements.replace(";", "\n")}\n")
+  }
+
+  plants = parser.parse(text)
+  outline(plants.features, build(plants))
+}
+
+fn outline(features: [Feature], key: Key) -> Text {
+  match key {
+    :ending(named) => named.map(at => "{Char(u8(at) + 'a')}").join("+")
+    :couplet(at, first, second) => {
+      "{features[at].name}({outline(features, first.next)}, {outline(features, second.next)})"
+    }
+  }
+}
+
+test "one species needs no question" { expect outline_of(["colour: red"]) == "a" }
+
+test "states are grouped so that the sides are even" {
+  expect outline_of(["colour: red", "colour: white", "colour: blue", "colour: yellow"])
+    == "colour(colour(a, b), colour(c, d))"
+}
+
+test "a variable species goes down both sides" {
+  expect outline_of([
+    "colour: red; habit: herb",
+    "colour: white; habit: herb",
+    "colour: red or white; habit: herb",
+  ]) == "colour(a+c, b+c)"
+}
+
+test "a feature that doesn't vary is preferred" {
+  expect outline_of([
+    "colour: red; habit: herb",
+    "colour: white; habit: herb",
+    "colour: red or white; habit: shrub",
+  ]) == "habit(colour(a, b), c)"
+}
+
+test "species that can't be separated are listed together" {
+  expect outline_of(["colour: red", "colour: white", "colour: red"]) == "colour(a+c, b)"
+}
+
+test "each part that may be missing is asked about before its feature" {
+  unsure = "flowers: present or absent; petals: present or absent"
+  expect outline_of(["{unsure}; colour: red", "{unsure}; colour: white"])
+    == "flowers(petals(colour(a, b), a+b), a+b)"
+}
+
+test "a part isn't asked about unless that leads somewhere" {
+  unsure = "petals: present or absent; colour: red"
+  expect outline_of([unsure, unsure]) == "a+b"
+}
