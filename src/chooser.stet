@@ -10,12 +10,13 @@ pub data Question { feature: Size, first: Values }
 
 // Returns none if no feature tells any two of the candidates apart.
 pub fn choose(features: Features, group: [Candidate]) -> Question? {
-  var best: Question? = none, best_score = 0
+  var best: Question? = none, best_score = (0, 0.0)
   for at in 0..features.size {
     split = best_split(features, group, at) else continue
-    if split.pairs() > best_score {
+    score = (split.pairs(), split.margin)
+    if score > best_score {
       best = Question { feature: at, first: split.first }
-      best_score = split.pairs()
+      best_score = score
     }
   }
 
@@ -30,5 +31,9 @@ fn best_split(features: Features, group: [Candidate], at: Size) -> Split? {
     if candidate.may_have_all(parts) { tally.increment(candidate.values[at]) }
   }
 
-  splits.by_sets(tally)
+  match features[at].kind {
+    :part | :choice(_) => splits.of_states(tally)
+    :count => Split { ..try splits.of_numbers(tally), margin: 1.0 }  // Counting is exact.
+    :measure(_) => splits.of_numbers(tally)
+  }
 }

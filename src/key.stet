@@ -66,7 +66,8 @@ fn askable(features: Features, group: [Candidate], wanted: Question) -> Question
 }
 
 // Takes the candidates that can have one of the offered values, so a variable species goes down
-// both leads. The lead only lists the values that they can have.
+// both leads. The lead only lists the values that they can have, except that a measurement's is
+// left open.
 fn lead(features: Features, group: [Candidate], at: Size, offered: [Range]) -> Lead {
   claim every value: Value {
     if holds(result.values, value) { holds(offered, value) }
@@ -83,8 +84,7 @@ fn lead(features: Features, group: [Candidate], at: Size, offered: [Range]) -> L
     }
   }
 
-  Lead {
-    values: values.common(offered, candidates.possible_values(group, at)),
-    next: grow(features, candidates.narrowed(group, at, offered)),
-  }
+  next = grow(features, candidates.narrowed(group, at, offered))
+  if features[at].kind is :measure(_) { return Lead { values: offered, next } }
+  Lead { values: values.common(offered, candidates.possible_values(group, at)), next }
 }

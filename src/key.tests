@@ -5,6 +5,9 @@ const glossary = """
   part petals on flowers
   feature colour on petals: red, white, blue, yellow
   feature habit on plant: herb, shrub
+  measure length on petals: mm
+  measure width on petals: mm
+  count number on petals
   genus X
 
   """
@@ -65,4 +68,19 @@ test "each part that may be missing is asked about before its feature" {
 test "a part isn't asked about unless that leads somewhere" {
   unsure = "petals: present or absent; colour: red"
   expect outline_of([unsure, unsure]) == "a+b"
+}
+
+test "a measurement is cut between ranges, and a range that spans the cut goes down both sides" {
+  expect outline_of(["length: 1-2", "length: 3-4", "length: 5-6", "length: 7-8"])
+    == "length(length(a, b), length(c, d))"
+  expect outline_of(["length: 1-2", "length: 7-8", "length: 1-8"]) == "length(a+c, b+c)"
+}
+
+test "of two features that do as well, the one that's harder to get wrong is used" {
+  expect outline_of(["length: 1-4.9; width: 1-2", "length: 5-8; width: 6-7"]) == "width(a, b)"
+  expect outline_of(["length: 1; number: 4", "length: 9; number: 5"]) == "number(a, b)"
+}
+
+test "numbers that alternate are separated" {
+  expect outline_of(["number: 4 or 6", "number: 5"]) == "number(a, b)"
 }
