@@ -71,7 +71,9 @@ pub fn unconfirmed_part(features: Features, group: [Candidate], at: Size) -> Siz
   if group.any(candidate => candidate.may_lack(part)) { part } else { none }
 }
 
-fn Candidate.may_lack(self, part: Size) -> Bool { @values[part].any(range => range.high > present) }
+pub fn Candidate.may_lack(self, part: Size) -> Bool {
+  @values[part].any(range => range.high > present)
+}
 
 pub fn Candidate.may_have_all(self, parts: [Size]) -> Bool {
   parts.all(part => values.includes(@values[part], present))

@@ -10,10 +10,10 @@ pub data Question { feature: Size, first: Values }
 
 // Returns none if no feature tells any two of the candidates apart.
 pub fn choose(features: Features, group: [Candidate]) -> Question? {
-  var best: Question? = none, best_score = (0, 0.0)
+  var best: Question? = none, best_score = (0.0, 0.0)
   for at in 0..features.size {
     split = best_split(features, group, at) else continue
-    score = (split.pairs(), split.margin)
+    score = (usefulness(split, group.size) / F64(effort(features, group, at)), split.margin)
     if score > best_score {
       best = Question { feature: at, first: split.first }
       best_score = score
@@ -21,6 +21,19 @@ pub fn choose(features: Features, group: [Candidate]) -> Question? {
   }
 
   best
+}
+
+// Every species that a split doesn't settle may have to be keyed out twice, which lengthens the
+// key.
+fn usefulness(split: Split, group_size: Int) -> F64 {
+  settled = F64(split.only_first + split.only_second) / F64(group_size)
+  F64(split.pairs()) * settled.powi(2)
+}
+
+// This includes the effort of first asking about each of the feature's parts that may be missing.
+fn effort(features: Features, group: [Candidate], at: Size) -> Int {
+  unconfirmed = flora.parts_of(features, at).filter(part => group.any(each => each.may_lack(part)))
+  features[at].ease.effort + unconfirmed.sum(part => features[part].ease.effort)
 }
 
 // Only the candidates that can have the feature's part count, since the others won't be asked.

@@ -1,11 +1,11 @@
 // Reads the lines that declare parts and features, such as
 //
 //     part petals on flowers
-//     feature petal colour on petals: white, yellow
+//     feature petal colour on petals (easy): white, yellow
 //     count petal number on petals
 //     measure petal length on petals: mm
 import unicode
-import ./flora { Feature, Kind }
+import ./flora { Ease, Feature, Kind }
 import ./syntax { Mistake }
 
 pub type Keyword = part | feature | count | measure
@@ -20,16 +20,38 @@ pub fn Glossary.find(self, name: Str) -> Size? { @positions.get(unicode.name_key
 // `text` is the rest of the line after the keyword.
 pub fn Glossary.declare(edit self, keyword: Keyword, text: Str) {
   (heading, details) = text.cut(':')
-  (name, place) = name_and_place(heading.trim())
+  (subject, notes) = split_notes(heading.trim())
+  (name, place) = name_and_place(subject)
   if syntax.same_name(name, "plant") {
     fail Mistake { message: "'plant' means the whole plant, and can't be declared" }
   }
 
   if @find(name) is not none { fail Mistake { message: "'{name}' is already declared" } }
 
-  feature = Feature { name, kind: read_kind(keyword, (details else "").trim()), part: @part(place) }
+  kind = read_kind(keyword, (details else "").trim())
+  feature = Feature { name, kind, part: @part(place), ease: read_ease(notes) }
   @positions[unicode.name_key(name)] = @features.size
   @features.push(feature)
+}
+
+// Splits off the words in the parentheses at the end, if there are any.
+fn split_notes(heading: Str) -> (Text, List<Text>) {
+  unclosed = heading.strip_suffix(")") else return (heading, [])
+  (subject, some(inside)) = unclosed.cut_last('(') else return (heading, [])
+  var notes = List<Text>()
+  for note in inside.split(',') { notes.push(note.trim()) }
+  (subject.trim(), notes)
+}
+
+fn read_ease(notes: [Text]) -> Ease {
+  eases = notes.map(note => Ease.from_name(note)
+    else fail Mistake { message: "expected easy, moderate or hard, but found '{note}'" })
+
+  if eases.size > 1 {
+    fail Mistake { message: "expected just one of easy, moderate and hard" }
+  }
+
+  eases.first() else :moderate
 }
 
 // The place is required, since a feature that was put on the whole plant by accident would be asked

@@ -41,3 +41,13 @@ test "what follows the colon has to suit the kind" {
   states = each("", ":", ": red,", ": red,white", ": red, , white")
   expect mistake_in(:feature, "sap on plant{states}").starts_with("expected a list of states")
 }
+
+test "a feature may say how easily it's seen" {
+  var glossary = with_leaves()
+  glossary.declare(:measure, "length (dried) on leaves (easy): cm")
+  glossary.declare(:part, "glands on leaves (hard)")
+  expect glossary.features.map(feature => feature.ease) == [:moderate, :moderate, :easy, :hard]
+  expect glossary.find("length (dried)") == 2
+  expect mistake_in(:part, "hairs on leaves (eazy)").ends_with("but found 'eazy'")
+  expect mistake_in(:part, "hairs on leaves (easy, hard)").starts_with("expected just one")
+}

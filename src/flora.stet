@@ -7,10 +7,18 @@ pub type Kind = part | choice(states: List<Text>) | count | measure(unit: Text)
 pub const present: Value = 0
 pub const absent: Value = 1
 
+// How easily a feature is seen: at a glance, with a hand lens, or only with a microscope.
+pub table Ease | effort: Int {
+  easy         | 1
+  moderate     | 3
+  hard         | 9
+}
+
 pub data Feature {
   name: Text,
   kind: Kind,
   part: Size?,  // The position of the part that it's found on, or none for the whole plant.
+  ease: Ease = :moderate,
 }
 
 // A part comes before the features that are found on it, so no part is on itself.

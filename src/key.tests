@@ -8,6 +8,8 @@ const glossary = """
   measure length on petals: mm
   measure width on petals: mm
   count number on petals
+  feature pollen on flowers (hard): smooth, spiny
+  feature sap on plant (easy): clear, milky
   genus X
 
   """
@@ -83,4 +85,25 @@ test "of two features that do as well, the one that's harder to get wrong is use
 
 test "numbers that alternate are separated" {
   expect outline_of(["number: 4 or 6", "number: 5"]) == "number(a, b)"
+}
+
+test "the easiest of the features that would do is used" {
+  expect outline_of(["pollen: smooth; length: 1", "pollen: spiny; length: 2"]) == "length(a, b)"
+  expect outline_of(["habit: herb; sap: clear", "habit: shrub; sap: milky"]) == "sap(a, b)"
+}
+
+test "an easy feature comes before a harder one that splits more evenly" {
+  expect outline_of([
+    "sap: milky; colour: red",
+    "sap: clear; colour: red",
+    "sap: clear; colour: white",
+    "sap: clear; colour: blue",
+  ]).starts_with("sap(")
+}
+
+test "a hard feature is kept for the specimens that lack an easier one's part" {
+  expect outline_of([
+    "petals: present or absent; colour: red; pollen: smooth",
+    "petals: present or absent; colour: white; pollen: spiny",
+  ]) == "petals(colour(a, b), pollen(a, b))"
 }
