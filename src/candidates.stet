@@ -1,5 +1,5 @@
 // The species that are still possible at some point in a key.
-import ./flora { Feature, Features, present }
+import ./flora { Feature, Features, needs_flowers, present }
 import ./specimens { Specimen, fits, shows }
 import ./values { Range, Value, Values, holds }
 
@@ -62,7 +62,10 @@ pub fn possible_values(group: [Candidate], at: Size) -> Values {
 pub fn unconfirmed_part(features: Features, group: [Candidate], at: Size) -> Size? {
   claim every specimen: Specimen {
     every candidate in group {
-      if fits(features, specimen, candidate.values) { shows(features, specimen, result else at) }
+      if fits(features, specimen, candidate.values)
+          and (specimen.is_complete or not needs_flowers(features, at)) {
+        shows(features, specimen, result else at)
+      }
     }
   }
 

@@ -1,7 +1,7 @@
 // Chooses what to ask next. This decides how long a key is and how easy it is to use. Whatever it
 // chooses, the key module sees that no specimen goes astray.
 import ./candidates { Candidate }
-import ./flora { Features }
+import ./flora { Edition, Features, needs_flowers }
 import ./splits { Split }
 import ./values { Values }
 
@@ -9,9 +9,14 @@ import ./values { Values }
 pub data Question { feature: Size, first: Values }
 
 // Returns none if no feature tells any two of the candidates apart.
-pub fn choose(features: Features, group: [Candidate]) -> Question? {
+pub fn choose(features: Features, edition: Edition, group: [Candidate]) -> Question? {
+  claim if result is some(question) {
+    edition == :main or not needs_flowers(features, question.feature)
+  }
+
   var best: Question? = none, best_score = (0.0, 0.0)
   for at in 0..features.size {
+    if not edition.may_ask(features, at) { continue }
     split = best_split(features, group, at) else continue
     score = (usefulness(split, group.size) / F64(effort(features, group, at)), split.margin)
     if score > best_score {

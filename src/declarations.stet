@@ -29,7 +29,9 @@ pub fn Glossary.declare(edit self, keyword: Keyword, text: Str) {
   if @find(name) is not none { fail Mistake { message: "'{name}' is already declared" } }
 
   kind = read_kind(keyword, (details else "").trim())
-  feature = Feature { name, kind, part: @part(place), ease: read_ease(notes) }
+  ease = read_ease(notes.filter(note => note != "floral"))
+  is_floral = notes.has("floral") or ["flower", "flowers"].any(word => syntax.same_name(name, word))
+  feature = Feature { name, kind, part: @part(place), ease, is_floral }
   @positions[unicode.name_key(name)] = @features.size
   @features.push(feature)
 }
@@ -45,7 +47,7 @@ fn split_notes(heading: Str) -> (Text, List<Text>) {
 
 fn read_ease(notes: [Text]) -> Ease {
   eases = notes.map(note => Ease.from_name(note)
-    else fail Mistake { message: "expected easy, moderate or hard, but found '{note}'" })
+    else fail Mistake { message: "expected easy, moderate, hard or floral, but found '{note}'" })
 
   if eases.size > 1 {
     fail Mistake { message: "expected just one of easy, moderate and hard" }

@@ -51,3 +51,13 @@ test "a feature may say how easily it's seen" {
   expect mistake_in(:part, "hairs on leaves (eazy)").ends_with("but found 'eazy'")
   expect mistake_in(:part, "hairs on leaves (easy, hard)").starts_with("expected just one")
 }
+
+test "flowers are floral, and so is whatever is marked as such" {
+  var glossary = Glossary.new()
+  for text in ["Flowers on plant", "catkins on plant (floral, easy)", "fruit on plant"] {
+    glossary.declare(:part, text)
+  }
+
+  expect glossary.features.map(feature => feature.is_floral) == [true, true, false]
+  expect glossary.features[1].ease == :easy
+}

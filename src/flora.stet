@@ -19,6 +19,7 @@ pub data Feature {
   kind: Kind,
   part: Size?,  // The position of the part that it's found on, or none for the whole plant.
   ease: Ease = :moderate,
+  is_floral: Bool = false,  // It can only be seen in flower, and so can whatever is on it.
 }
 
 // A part comes before the features that are found on it, so no part is on itself.
@@ -64,4 +65,24 @@ pub fn parts_of(features: [Feature], at: Size) -> List<Size> {
   }
 
   parts
+}
+
+// The main key is for complete specimens. The other is for those that aren't in flower.
+pub type Edition = main | flowerless
+
+// Whether a species has flowers can't be asked either, since a flowerless specimen doesn't show it.
+pub fn Edition.may_ask(self, features: Features, at: Size) -> Bool {
+  claim result == (self == :main or not needs_flowers(features, at))
+
+  if self is :main { return true }
+  if features[at].is_floral { return false }
+  part = features[at].part else return true
+  @may_ask(features, part)
+}
+
+pub spec fn needs_flowers(features: [Feature], at: Int) -> Bool {
+  decreases max(at, 0)
+
+  feature = features.get(at) else return false
+  feature.is_floral or (feature.part is some(part) and part < at and needs_flowers(features, part))
 }

@@ -1,7 +1,7 @@
 // Builds a key, as a tree of paired choices.
 import ./candidates { Candidate, is_possible }
 import ./chooser { Question }
-import ./flora { Feature, Features, Flora, present }
+import ./flora { Edition, Feature, Features, Flora, present }
 import ./specimens { Specimen, fits, shows }
 import ./values { Range, Value, Values, holds }
 
@@ -26,10 +26,14 @@ pub spec fn identifies(features: [Feature], key: Key, specimen: Specimen, specie
   }
 }
 
-pub fn build(plants: Flora) -> Key {
+spec fn is_for(edition: Edition, specimen: Specimen) -> Bool {
+  edition == :flowerless or specimen.is_complete
+}
+
+pub fn build(plants: Flora, edition: Edition) -> Key {
   claim every specimen: Specimen {
     every at, species in plants.species {
-      if fits(plants.features, specimen, species.values) {
+      if is_for(edition, specimen) and fits(plants.features, specimen, species.values) {
         identifies(plants.features, result, specimen, at)
       }
     }
@@ -40,22 +44,23 @@ pub fn build(plants: Flora) -> Key {
     values: plants.species[at].values,
   })
 
-  grow(plants.features, everyone)
+  grow(plants.features, edition, everyone)
 }
 
-fn grow(features: Features, group: [Candidate]) -> Key {
+fn grow(features: Features, edition: Edition, group: [Candidate]) -> Key {
   claim every specimen: Specimen {
     every species: Size {
-      if is_possible(features, group, specimen, species) {
+      if is_for(edition, specimen) and is_possible(features, group, specimen, species) {
         identifies(features, result, specimen, species)
       }
     }
   }
 
-  wanted = chooser.choose(features, group) else return :ending(group.map(each => each.species))
+  wanted =
+    chooser.choose(features, edition, group) else return :ending(group.map(each => each.species))
   question = askable(features, group, wanted)
-  first = lead(features, group, question.feature, question.first)
-  second = lead(features, group, question.feature, values.outside(question.first))
+  first = lead(features, edition, group, question.feature, question.first)
+  second = lead(features, edition, group, question.feature, values.outside(question.first))
   :couplet(question.feature, first, second)
 }
 
@@ -68,14 +73,21 @@ fn askable(features: Features, group: [Candidate], wanted: Question) -> Question
 // Takes the candidates that can have one of the offered values, so a variable species goes down
 // both leads. The lead only lists the values that they can have, except that a measurement's is
 // left open.
-fn lead(features: Features, group: [Candidate], at: Size, offered: [Range]) -> Lead {
+fn lead(
+  features: Features,
+  edition: Edition,
+  group: [Candidate],
+  at: Size,
+  offered: [Range],
+) -> Lead {
   claim every value: Value {
     if holds(result.values, value) { holds(offered, value) }
   }
 
   claim every specimen: Specimen {
     every species: Size {
-      if is_possible(features, group, specimen, species)
+      if is_for(edition, specimen)
+          and is_possible(features, group, specimen, species)
           and shows(features, specimen, at)
           and holds(offered, specimen.values[at]) {
         holds(result.values, specimen.values[at])
@@ -84,7 +96,7 @@ fn lead(features: Features, group: [Candidate], at: Size, offered: [Range]) -> L
     }
   }
 
-  next = grow(features, candidates.narrowed(group, at, offered))
+  next = grow(features, edition, candidates.narrowed(group, at, offered))
   if features[at].kind is :measure(_) { return Lead { values: offered, next } }
   Lead { values: values.common(offered, candidates.possible_values(group, at)), next }
 }

@@ -15,14 +15,14 @@ const glossary = """
   """
 
 // Takes each species' statements with semicolons between them, and calls the species a, b, c…
-fn outline_of(descriptions: [Str]) -> Text {
+fn outline_of(descriptions: [Str], edition: Edition = :main) -> Text {
   var text = copy glossary
   for at, statements in descriptions {
     text.add("species X {at}\n {statements.replace(";", "\n")}\n")
   }
 
   plants = parser.parse(text)
-  outline(plants.features, build(plants))
+  outline(plants.features, build(plants, edition))
 }
 
 fn outline(features: [Feature], key: Key) -> Text {
@@ -106,4 +106,16 @@ test "a hard feature is kept for the specimens that lack an easier one's part" {
     "petals: present or absent; colour: red; pollen: smooth",
     "petals: present or absent; colour: white; pollen: spiny",
   ]) == "petals(colour(a, b), pollen(a, b))"
+}
+
+test "the flowerless key uses nothing that's on the flowers" {
+  plants = ["colour: red; habit: herb", "colour: white; habit: herb", "colour: blue; habit: shrub"]
+  expect outline_of(plants) == "colour(a, colour(b, c))"
+  expect outline_of(plants, :flowerless) == "habit(a+b, c)"
+}
+
+test "a specimen without flowers isn't taken for a species that never has any" {
+  plants = ["flowers: present", "flowers: absent"]
+  expect outline_of(plants) == "flowers(a, b)"
+  expect outline_of(plants, :flowerless) == "a+b"
 }

@@ -2,7 +2,7 @@ import ./parser
 
 fn key_for(descriptions: Str) -> Text {
   plants = parser.parse(descriptions)
-  key_text(plants, key.build(plants))
+  key_text(plants, key.build(plants, :main))
 }
 
 test "couplets are numbered, long leads wrap, and names that share an ending are stacked" {

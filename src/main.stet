@@ -1,19 +1,20 @@
-// florakey [FILE]
+// florakey [--only main|flowerless] [FILE]
 //
-// Reads descriptions from the file, or from standard input, and prints their key.
+// Reads descriptions from the file, or from standard input, and prints their keys.
 import cli
 import io
 import system
-import ./key
-import ./layout
+import ./document
+import ./flora { Edition }
 import ./parser
 
 // Turns plant descriptions into a numbered identification key.
 data Options {
   file: cli.FileOrDash?,  // the descriptions, or else standard input
+  only: Edition?,         // print just the main key, or just the one for specimens without flowers
 }
 
-Options is cli.Cli { file as "FILE" }
+Options is cli.Cli { file as "FILE", only as "--only" }
 
 // Prints the message on standard error, with any control characters escaped, and returns the code.
 fn report_error(exit_code: u8, message: Str) -> u8 {
@@ -36,7 +37,12 @@ fn main() -> u8 {
     return 1
   }
 
-  output = layout.key_text(plants, key.build(plants))
+  output = if options.only is some(edition) {
+    document.one_key(plants, edition)
+  } else {
+    document.both_keys(plants)
+  }
+
   io.with_stdout(print => print(output)) catch e {
     return report_error(3, "florakey: the output is incomplete: {e}")
   }

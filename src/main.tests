@@ -2,7 +2,8 @@
 import server/scenarios { CommandResult, run_command, start_command }
 
 const violets = """
-  part petals on plant
+  part flowers on plant
+  part petals on flowers
   feature petal colour on petals: violet, yellow
   genus Viola
     petal colour: violet
@@ -11,11 +12,25 @@ const violets = """
     petal colour: yellow
   """
 
-const violet_key = """
+const main_key = """
+  MAIN KEY
+  For complete specimens, with flowers if the species has any.
+
   1a. Petal colour: violet ....................... Viola odorata
   1b. Petal colour: yellow ....................... Viola lutea
 
   """
+
+const flowerless_key = """
+  KEY TO SPECIMENS WITHOUT FLOWERS
+
+  No choices are needed or possible. The specimen is:
+    Viola lutea
+    or Viola odorata
+
+  """
+
+const both_keys = main_key + "\n\n" + flowerless_key
 
 fn with_tool(scene: fn()) {
   bad = violets + "\n  scent: sweet\n  petals: some"
@@ -24,9 +39,25 @@ fn with_tool(scene: fn()) {
 
 test "descriptions come from a file or from standard input" with scenarios {
   with_tool(() => {
-    expect run_command("violets") == CommandResult { stdout: violet_key }
-    expect run_command("", input: violets) == CommandResult { stdout: violet_key }
-    expect run_command("-", input: violets) == CommandResult { stdout: violet_key }
+    expect run_command("violets") == CommandResult { stdout: both_keys }
+    expect run_command("", input: violets) == CommandResult { stdout: both_keys }
+    expect run_command("-", input: violets) == CommandResult { stdout: both_keys }
+  })
+}
+
+test "either key can be printed alone" with scenarios {
+  with_tool(() => {
+    expect run_command("--only main violets") == CommandResult { stdout: main_key }
+    expect run_command("--only flowerless violets") == CommandResult { stdout: flowerless_key }
+  })
+}
+
+test "a key that asks nothing about flowers isn't printed twice" with scenarios {
+  with_tool(() => {
+    expect run_command("", input: violets.replace("flowers", "shoots")).stdout
+      == main_key
+        + "\n\nKEY TO SPECIMENS WITHOUT FLOWERS\n\n"
+        + "The main key asks nothing about flowers, so use that.\n"
   })
 }
 
@@ -34,8 +65,8 @@ test "mistakes are reported with their lines, and no key is printed" with scenar
   with_tool(() => {
     expect run_command("bad") == CommandResult {
       exit_code: 1,
-      stderr: "bad:8: 'scent' isn't declared above\n"
-        + "bad:9: 'some' isn't a state of petals: present, absent\n",
+      stderr: "bad:9: 'scent' isn't declared above\n"
+        + "bad:10: 'some' isn't a state of petals: present, absent\n",
     }
 
     expect run_command("", input: "")
