@@ -4,7 +4,7 @@ import ./specimens { Specimen, fits, shows }
 import ./values { Range, Value, Values, holds }
 
 // `values` is the species' description, less the values that the leads so far have ruled out.
-pub data Candidate { species: Size, values: List<Values> }
+pub data Candidate { species: Size, values: List<Values>, is_stated: List<Bool> }
 
 // Says whether the species is among the candidates, with a description that the specimen fits.
 pub spec fn is_possible(

@@ -5,27 +5,67 @@ import ./flora { Edition, Features, needs_flowers }
 import ./splits { Split }
 import ./values { Values }
 
+// A smaller part of one species' range than this isn't worth a couplet.
+const least_share = 0.25
+
 // The first lead has these values of the feature, and the second lead has the others.
 pub data Question { feature: Size, first: Values }
 
-// Returns none if no feature tells any two of the candidates apart.
+// Returns none if the candidates have to be listed together.
 pub fn choose(features: Features, edition: Edition, group: [Candidate]) -> Question? {
   claim if result is some(question) {
     edition == :main or not needs_flowers(features, question.feature)
   }
 
-  var best: Question? = none, best_score = (0.0, 0.0)
+  if group.size < 2 { return none }
+  separating = best_offer(features, edition, at => separate(features, group, at))
+  separating else best_offer(features, edition, at => single_out(features, group, at))
+}
+
+// One feature's best question. The margin settles a tie between scores.
+data Offer { first: Values, score: F64, margin: F64 = 1.0 }
+
+// If two features do equally well, the one that was declared first wins.
+fn best_offer(features: Features, edition: Edition, offer_for: fn(Size) -> Offer?) -> Question? {
+  var best: Question? = none, best_rank = (0.0, 0.0)
   for at in 0..features.size {
     if not edition.may_ask(features, at) { continue }
-    split = best_split(features, group, at) else continue
-    score = (usefulness(split, group.size) / F64(effort(features, group, at)), split.margin)
-    if score > best_score {
-      best = Question { feature: at, first: split.first }
-      best_score = score
+    offer = offer_for(at) else continue
+    if (offer.score, offer.margin) > best_rank {
+      best_rank = (offer.score, offer.margin)
+      best = Question { feature: at, first: offer.first }
     }
   }
 
   best
+}
+
+// Looks for a question that puts some two candidates on opposite sides.
+fn separate(features: Features, group: [Candidate], at: Size) -> Offer? {
+  split = try best_split(features, group, at)
+  score = usefulness(split, group.size) / F64(effort(features, group, at))
+  Offer { first: split.first, score, margin: split.margin }
+}
+
+// Once all the candidates overlap, this looks for values that only one of them can have. Asking
+// about every partial overlap would multiply the key's length, but these questions only add to it.
+fn single_out(features: Features, group: [Candidate], at: Size) -> Offer? {
+  if candidates.unconfirmed_part(features, group, at) is not none { return none }
+
+  sets = group.map(candidate => candidate.values[at])
+  var shares = splits.exclusive_shares(sets)
+
+  // A species would be a poor guess if it stood out only because nobody had described the feature.
+  for index, candidate in group {
+    if not candidate.is_stated[at] { shares[index] = 0.0 }
+  }
+
+  best = try shares.find_max_by(share => share)
+  is_number = features[at].kind is :count | :measure(_)
+  if shares[best] == 0.0 or (is_number and shares[best] < least_share) { return none }
+
+  score = shares[best] / F64(features[at].ease.effort)
+  Offer { first: splits.exclusive_lead(sets, best), score }
 }
 
 // Every species that a split doesn't settle may have to be keyed out twice, which lengthens the

@@ -20,7 +20,12 @@ pub fn inherit(genus: Description, own: Description) -> Description {
 // A feature that nobody mentions can have any value. But to describe what's on a part is to say
 // that the part is there, unless another statement is about the part itself.
 pub fn resolve(features: [Feature], name: Str, description: Description) -> Species {
-  var species = Species { name, values: features.map(feature => feature.all_values()) }
+  var species = Species {
+    name,
+    values: features.map(feature => feature.all_values()),
+    is_stated: List.filled_by(features.size, at => description.get(at)?.values is not none),
+  }
+
   for at, statement in description {
     if statement.values is some(stated) { species.values[at] = stated }
     for part in implied_parts(features, at, statement) {

@@ -52,7 +52,11 @@ pub type Measurement = Decimal(6)
 
 // `values` has what the species may show for each feature, supposing that it has the feature's
 // part.
-pub data Species { name: Text, values: List<Values> }
+pub data Species {
+  name: Text,
+  values: List<Values>,
+  is_stated: List<Bool>,  // Whether a description gives those values, feature by feature.
+}
 
 pub data Flora { features: Features, species: List<Species> }
 

@@ -42,6 +42,7 @@ pub fn build(plants: Flora, edition: Edition) -> Key {
   everyone = List.filled_by(plants.species.size, at => Candidate {
     species: at,
     values: plants.species[at].values,
+    is_stated: plants.species[at].is_stated,
   })
 
   grow(plants.features, edition, everyone)

@@ -75,7 +75,8 @@ test "a part isn't asked about unless that leads somewhere" {
 test "a measurement is cut between ranges, and a range that spans the cut goes down both sides" {
   expect outline_of(["length: 1-2", "length: 3-4", "length: 5-6", "length: 7-8"])
     == "length(length(a, b), length(c, d))"
-  expect outline_of(["length: 1-2", "length: 7-8", "length: 1-8"]) == "length(a+c, b+c)"
+  expect outline_of(["length: 1-2", "length: 7-8", "length: 1-8"])
+    == "length(length(c, a+c), length(c, b+c))"
 }
 
 test "of two features that do as well, the one that's harder to get wrong is used" {
@@ -118,4 +119,18 @@ test "a specimen without flowers isn't taken for a species that never has any" {
   plants = ["flowers: present", "flowers: absent"]
   expect outline_of(plants) == "flowers(a, b)"
   expect outline_of(plants, :flowerless) == "a+b"
+}
+
+test "values that only one of some overlapping species has are split off" {
+  expect outline_of(["colour: red", "colour: red or white"]) == "colour(b, a+b)"
+  expect outline_of(["length: 2-6", "length: 4-12"]) == "length(b, length(a, a+b))"
+  expect outline_of(["length: 3-5", "length: 5-8"]) == "length(b, length(a, a+b))"
+}
+
+test "a sliver of a range isn't worth a couplet" {
+  expect outline_of(["length: 10-50", "length: 10-55"]) == "a+b"
+}
+
+test "a species isn't singled out by what nobody has described" {
+  expect outline_of(["colour: red", "petals: present"]) == "a+b"
 }

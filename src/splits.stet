@@ -106,3 +106,24 @@ fn split_at(tally: Tally, first: [Range]) -> Split {
 
   split
 }
+
+// Returns, for each set, the fraction of its values that no other set has.
+pub fn exclusive_shares(sets: [Values]) -> List<F64> {
+  var seen = Values(), shared = Values()
+  for set in sets {
+    shared = values.merged(values.common(seen, set) + shared)
+    seen = values.merged(seen + set)
+  }
+
+  unshared = values.outside(shared)
+  sets.map(set => F64(value_count(values.common(set, unshared))) / F64(value_count(set)))
+}
+
+fn value_count(set: [Range]) -> Int { set.sum(range => range.high - range.low + 1) }
+
+// Returns a lead that's true of no other set. It's as wide as it can be, so that it reads "less
+// than 4 mm" and not "at least 2 mm and less than 4 mm".
+pub fn exclusive_lead(sets: [Values], at: Size) -> Values {
+  others = (sets[..at] + sets[at + 1..]).flat_map(set => set)
+  values.outside(others).filter(range => values.overlap([range], sets[at]))
+}
