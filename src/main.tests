@@ -32,6 +32,9 @@ const flowerless_key = """
 
 const both_keys = main_key + "\n\n" + flowerless_key
 
+const meadow: Str = embed "../examples/meadow.flora"
+const meadow_keys: Str = embed "../examples/meadow.key"
+
 fn with_tool(scene: fn()) {
   bad = violets + "\n  scent: sweet\n  petals: some"
   scenarios.run(main, autostart: false, files: [("violets", violets), ("bad", bad)], scene)
@@ -42,6 +45,12 @@ test "descriptions come from a file or from standard input" with scenarios {
     expect run_command("violets") == CommandResult { stdout: both_keys }
     expect run_command("", input: violets) == CommandResult { stdout: both_keys }
     expect run_command("-", input: violets) == CommandResult { stdout: both_keys }
+  })
+}
+
+test "the example's keys are as they're saved" with scenarios {
+  with_tool(() => {
+    expect run_command("", input: meadow) == CommandResult { stdout: meadow_keys }
   })
 }
 
