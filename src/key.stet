@@ -48,10 +48,10 @@ pub fn build(plants: Flora, edition: Edition) -> Key {
   grow(plants.features, edition, everyone)
 }
 
-fn grow(features: Features, edition: Edition, group: [Candidate]) -> Key {
+fn grow(features: Features, edition: Edition, take group: List<Candidate>) -> Key {
   claim every specimen: Specimen {
     every species: Size {
-      if is_for(edition, specimen) and is_possible(features, group, specimen, species) {
+      if is_for(edition, specimen) and is_possible(features, old group, specimen, species) {
         identifies(features, result, specimen, species)
       }
     }
@@ -60,9 +60,17 @@ fn grow(features: Features, edition: Edition, group: [Candidate]) -> Key {
   wanted =
     chooser.choose(features, edition, group) else return :ending(group.map(each => each.species))
   question = askable(features, group, wanted)
-  first = lead(features, edition, group, question.feature, question.first)
-  second = lead(features, edition, group, question.feature, values.outside(question.first))
-  :couplet(question.feature, first, second)
+  first = branch(features, group, question.feature, question.first)
+  second = branch(features, group, question.feature, values.outside(question.first))
+
+  // Otherwise a deep key would hold a copy of the descriptions at each level.
+  drop(group)
+
+  :couplet(
+    question.feature,
+    Lead { values: first.values, next: grow(features, edition, take first.group) },
+    Lead { values: second.values, next: grow(features, edition, take second.group) },
+  )
 }
 
 // If the question's part may be missing, this asks whether it's there instead.
@@ -71,33 +79,29 @@ fn askable(features: Features, group: [Candidate], wanted: Question) -> Question
   Question { feature: part, first: values.only(present) }
 }
 
+// A lead's values, and the candidates that it still has to key out.
+data Branch { values: Values, group: List<Candidate> }
+
 // Takes the candidates that can have one of the offered values, so a variable species goes down
 // both leads. The lead only lists the values that they can have, except that a measurement's is
 // left open.
-fn lead(
-  features: Features,
-  edition: Edition,
-  group: [Candidate],
-  at: Size,
-  offered: [Range],
-) -> Lead {
+fn branch(features: Features, group: [Candidate], at: Size, offered: [Range]) -> Branch {
   claim every value: Value {
     if holds(result.values, value) { holds(offered, value) }
   }
 
   claim every specimen: Specimen {
     every species: Size {
-      if is_for(edition, specimen)
-          and is_possible(features, group, specimen, species)
+      if is_possible(features, group, specimen, species)
           and shows(features, specimen, at)
           and holds(offered, specimen.values[at]) {
         holds(result.values, specimen.values[at])
-          and identifies(features, result.next, specimen, species)
+          and is_possible(features, result.group, specimen, species)
       }
     }
   }
 
-  next = grow(features, edition, candidates.narrowed(group, at, offered))
-  if features[at].kind is :measure(_) { return Lead { values: offered, next } }
-  Lead { values: values.common(offered, candidates.possible_values(group, at)), next }
+  left = candidates.narrowed(group, at, offered)
+  if features[at].kind is :measure(_) { return Branch { values: offered, group: left } }
+  Branch { values: values.common(offered, candidates.possible_values(group, at)), group: left }
 }
