@@ -1,0 +1,49 @@
+#!/bin/sh
+# Makes both keys for a flora of national size: 5,000 species in 500 genera, with 60 features. Some
+# species vary, and a tenth of the features go undescribed.
+set -eu
+
+awk '
+  # A generator of our own, so that every awk makes the same flora.
+  function below(n) { seed = seed * 16807 % 2147483647; return seed % n }
+
+  function describe(f,    low) {
+    if (below(10) == 0) return
+    if (f % 3 == 0) { low = 1 + below(60); print "  f" f ": " low "-" low * 2 }
+    else if (below(7) == 0) print "  f" f ": s" below(4) " or s" below(4)
+    else print "  f" f ": s" below(4)
+  }
+
+  BEGIN {
+    seed = 1
+    split("plant leaves flowers petals", parts)
+    split("easy moderate hard easy moderate", eases)
+    print "part leaves on plant\npart flowers on plant\npart petals on flowers"
+    for (f = 0; f < 60; f++) {
+      place = " on " parts[1 + f % 4] " (" eases[1 + f % 5] "): "
+      print (f % 3 == 0 ? "measure f" f place "mm" : "feature f" f place "s0, s1, s2, s3")
+    }
+
+    for (g = 0; g < 500; g++) {
+      print "genus G" g
+      if (below(5) == 0) print "  petals: present or absent"
+      for (f = 0; f < 60; f++) describe(f)
+      first = below(48)
+      for (s = 0; s < 10; s++) {
+        print "species G" g " s" s
+        for (f = first; f < first + 12; f++) describe(f)
+      }
+    }
+  }
+' > large.flora
+
+for edition in main flowerless; do
+  "$PROGRAM" --only "$edition" large.flora > key
+  named=$(grep -o 'G[0-9]* s[0-9]*$' key | sort -u | wc -l)
+  couplets=$(grep -c '^[0-9]*b\.' key)
+  echo "$edition: $named species in $couplets couplets"
+  [ "$named" -eq 5000 ]
+
+  # One couplet for each species is ideal. Variable species add some, but shouldn't swamp the key.
+  [ "$couplets" -lt 25000 ]
+done
