@@ -85,7 +85,9 @@ fn read_kind(keyword: Keyword, details: Str) -> Kind {
     :part => :part
     :count => :count
     :feature => :choice(read_states(details))
-    :measure if details.is_empty() => fail Mistake { message: "expected a unit, as in ': mm'" }
+    :measure if details.get(0) is none | some('0'..='9' | '.') => {
+      fail Mistake { message: "expected a unit, as in ': mm'" }
+    }
     :measure => :measure(details)
   }
 }

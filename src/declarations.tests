@@ -35,7 +35,8 @@ test "a feature needs a new name, and a part that's declared above it" {
 
 test "what follows the colon has to suit the kind" {
   expect mistake_in(:count, "teeth on leaves: 3") == "a count takes nothing after a colon"
-  expect mistake_in(:measure, "height on plant") == "expected a unit, as in ': mm'"
+  expect mistake_in(:measure, each("height on plant", "height on plant: 5"))
+    == "expected a unit, as in ': mm'"
   expect mistake_in(:feature, "sap on plant: red, Red") == "'Red' is listed twice"
   expect mistake_in(:feature, "sap on plant: red, unknown") == "'unknown' can't be a state"
   states = each("", ":", ": red,", ": red,white", ": red, , white")

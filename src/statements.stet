@@ -11,11 +11,12 @@ pub fn read_values(feature: Feature, text: Str) -> Values? {
   if text.is_empty() { fail Mistake { message: "expected a value after the colon" } }
   if syntax.same_name(text, "unknown") { return none }
 
-  values.merged(syntax.alternatives(text).map(item => match feature.kind {
-    :part | :choice(_) => read_state(feature, item)
-    :count => read_range(item, read_count)
-    :measure(unit) => read_measured_range(item, unit)
-  }))
+  numbers = syntax.alternatives(text.replace(" or more", "+"))
+  values.merged(match feature.kind {
+    :part | :choice(_) => syntax.alternatives(text).map(name => read_state(feature, name))
+    :count => numbers.map(range => read_range(range, read_count))
+    :measure(unit) => numbers.map(range => read_measured_range(range, unit))
+  })
 }
 
 fn read_state(feature: Feature, name: Str) -> Range {
@@ -28,7 +29,13 @@ fn read_state(feature: Feature, name: Str) -> Range {
 
 // The unit may be left out. Any other unit is refused, since nothing is converted.
 fn read_measured_range(text: Str, unit: Str) -> Range {
-  read_range(text.trim_suffix(unit).trim(), number => read_measurement(number, unit))
+  read_range(without_unit(text, unit), number => read_measurement(without_unit(number, unit), unit))
+}
+
+// "3 cm" doesn't end with the unit "m".
+fn without_unit(text: Str, unit: Str) -> Text {
+  number = text.trim_suffix(unit).trim_end()
+  if number.bytes.last() is some('0'..='9' | '+') { number } else { text }
 }
 
 // Reads "5", "5-8", "5–8", "5 to 8" or "5+".

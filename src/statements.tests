@@ -24,14 +24,18 @@ test "any feature may be unknown, but not blank" {
 }
 
 test "a range can be written in several ways" {
-  text = each("4-7.5", "4 – 7.5 mm", "4 to 7.50mm")
+  text = each("4-7.5", "4 – 7.5 mm", "4 to 7.50mm", "4 mm - 7.5 mm")
   expect read_values(length(), text) == values.between(4_000_000, 7_500_000)
+  expect read_values(length(), each("2+ mm", "2 mm or more", "2 or more"))
+    == values.between(2_000_000, values.unlimited)
   expect read_values(length(), "0.000001") == values.only(1)
   expect read_values(number(), "3 or 10+") == values.only(3) + values.between(10, values.unlimited)
 }
 
 test "a number that could be misread is refused" {
   expect mistake_in(length(), "4 cm") == "expected a number of mm, but found '4 cm'"
+  expect mistake_in(Feature { ..length(), kind: :measure("m") }, "4 cm")
+    == "expected a number of m, but found '4 cm'"
   expect mistake_in(length(), "1,5") == "expected a number of mm, but found '1,5'"
   expect mistake_in(length(), "1e3") == "expected a number of mm, but found '1e3'"
   expect mistake_in(length(), "4-") == "expected a number of mm, but found ''"
