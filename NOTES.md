@@ -9,6 +9,8 @@
   first. It doesn't list every combination of overlaps, which would make it many times longer.
 - **What does a description's silence mean?** Here, that the feature is unknown, so any value fits.
   That makes a key longer, but never wrong.
+- **Should there be a limit on a key's length?** The spec gives none, so there's none. Very thin
+  descriptions can need a key that's too long to use, or even to finish (see README.md).
 
 ## Rules that must always hold
 1. If my specimen fits a species' description, the key takes me to an ending that names that species.
@@ -18,3 +20,22 @@
 4. Species that can't be separated are listed together, and two that a feature tells apart never are.
 5. A species has its genus's features, except where its own description says otherwise.
 6. A mistake in my descriptions is reported with its line, and is never turned into a key.
+
+## Other rules
+- The next question is the one that tells apart the most pairs of species for its effort, marked down
+  for each species that it doesn't settle. A moderate feature counts as three easy ones, and a hard
+  one as nine. Asking first whether its part is there adds that part's effort.
+- Between equal questions, a state or a count beats a measurement, a wide gap beats a narrow one, and
+  then the feature that was declared first wins.
+- A measurement is cut at the roundest number in the middle half of the gap between two ranges.
+- Among species that all overlap, one is split off by any state that only it has, or by numbers that
+  make up at least a quarter of its remaining range. A feature that's unknown for it doesn't count.
+- A lead only lists the states or counts of species that are still possible, so a specimen that fits
+  no description may match neither lead. It may also reach a name, since not every feature is asked.
+- In the main key, "Flowers absent" means that the species has none. The other key never asks it.
+- A line that allows a part to be absent, such as `petals: absent`, doesn't imply the part that it's on.
+- It's a mistake to describe something on a part that the same description, or its genus, calls
+  absent. A species may still lack a part that its genus describes.
+- Units aren't converted, and any but the declared one is a mistake. Numbers can't be negative.
+- Every bad indented line is reported, but reading stops at a bad declaration or heading.
+- Names that share an ending are sorted.
