@@ -17,7 +17,8 @@
 2. I'm asked about a feature only once its part is known to be there, and exactly one of the two
    choices is true of my specimen.
 3. The key for specimens without flowers never asks about flowers, and keeps the other rules.
-4. Species that can't be separated are listed together, and two that a feature tells apart never are.
+4. Species that can't be separated are listed together. Two that a feature of my specimen tells apart
+   never are.
 5. A species has its genus's features, except where its own description says otherwise.
 6. A mistake in my descriptions is reported with its line, and is never turned into a key.
 
