@@ -3,33 +3,66 @@
 import random
 import ./parser
 
-table Trait | declared: Str             | title: Str | part: Trait? | is_floral: Bool {
-  leaves    | "part leaves on plant"    | "Leaves"   | none         | false
-  shape     | "feature shape on leaves" | "Shape:"   | :leaves      | false
-  flowers   | "part flowers on plant"   | "Flowers"  | none         | true
-  petals    | "part petals on flowers"  | "Petals"   | :flowers     | true
-  number    | "count number on petals"  | "Number:"  | :petals      | true
-  height    | "measure height on plant" | "Height:"  | none         | false
+table Sort | keyword: Str | details: Str {
+  part     | "part"       | ""
+  choice   | "feature"    | ": oval, round, lobed, linear"
+  count    | "count"      | ""
+  measure  | "measure"    | ": cm"
 }
 
-// What a description may say of each trait. It lists one or more of these.
-fn Trait.phrases(self) -> List<Str> {
+// What a description may say. It lists one or two of these. Some ranges are just a millionth apart.
+fn Sort.phrases(self) -> List<Str> {
   match self {
-    :leaves | :flowers | :petals => ["present", "absent"]
-    :shape => ["oval", "round", "lobed", "linear"]
-    :number => ["3", "4", "5"]
-    :height => ["1 to 2", "2 to 3.5", "4 to 6", "7"]
+    :part => ["present", "absent"]
+    :choice => ["oval", "round", "lobed", "linear"]
+    :count => ["3", "4", "5", "0", "3 to 5", "4 to 12", "6 to 9", "10 or more", "5 or more"]
+    :measure => [
+      "1 to 2", "2 to 3.5", "4 to 6", "7", "0 to 1", "1 to 8", "5.5 to 12", "10 or more",
+      "3 or more", "6.000001 to 6.5", "0.5 to 3.999999", "2.000002",
+    ]
   }
 }
 
-// What a specimen may show.
-fn Trait.observations(self) -> List<Text> {
-  if self is :height { return List.filled_by(13, step => "{1.0 + F64(step) / 2.0}") }
-  @phrases().map(phrase => "{phrase}")
+// A part or a feature. `parts` names the part that it's on, the part which that is on, and so on.
+data Trait {
+  name: Text,
+  sort: Sort,
+  parts: List<Text> = [],
+  is_marked_floral: Bool = false,
+  phrase_count: Int = 12,
 }
 
-fn Trait.is_on(self, other: Trait) -> Bool {
-  @part is some(part) and (part == other or part.is_on(other))
+fn Trait.is_floral(self, traits: [Trait]) -> Bool {
+  traits.any(
+    other => (other.name == @name or @parts.has(other.name))
+      and (other.is_marked_floral or other.name == "flowers")
+  )
+}
+
+// With few traits and few phrases, species often overlap.
+fn usual_traits() -> List<Trait> {
+  [
+    Trait { name: "leaves", sort: :part },
+    Trait { name: "shape", sort: :choice, parts: ["leaves"] },
+    Trait { name: "flowers", sort: :part },
+    Trait { name: "petals", sort: :part, parts: ["flowers"] },
+    Trait { name: "number", sort: :count, parts: ["petals", "flowers"], phrase_count: 3 },
+    Trait { name: "height", sort: :measure, phrase_count: 4 },
+  ]
+}
+
+// Any sort of trait may be on any part, and may be floral.
+fn random_traits(edit rng: random.Rng) -> List<Trait> {
+  var traits = List<Trait>()
+  for at in 0..1 + rng.below(most_traits) {
+    places = traits.filter(each => each.sort is :part).map(part => [part.name] + part.parts)
+    parts = places.get(rng.below(places.size + 1)) else List<Text>()
+    sort = if at < 3 and rng.below(2) == 0 { Sort.part } else { Sort.all[rng.below(4)] }
+    name = if at == 1 and sort is :part and rng.below(2) == 0 { "flowers" } else { "t{at}" }
+    traits.push(Trait { name, sort, parts, is_marked_floral: rng.below(6) == 0 })
+  }
+
+  traits
 }
 
 // Reads phrases such as "oval or round", "3 to 5" and "more than 2 cm and at most 6 cm".
@@ -57,34 +90,36 @@ fn is_true_of(phrase: Str, observed: Str) -> Bool {
 
 fn number(text: Str) -> F64 { text.to_float() else panic("'{text}' isn't a number") }
 
+const most_traits = 8
+
 type Pick = Int where 0 <= it < 12
 type Said = nothing | unknown | one(Pick) | two(Pick, Pick)
 type Genus = Int where 0 <= it < 2
-data Plant { genus: Genus, said: [Said; 6] }
+data Plant { genus: Genus, said: [Said; most_traits] }
 
-data World { eases: [flora.Ease; 6], genera: [[Said; 6]; 2], plants: List<Plant> }
-  where 1 <= plants.size <= 8
+data World {
+  eases: [flora.Ease; most_traits],
+  genera: [[Said; most_traits]; 2],
+  plants: List<Plant>,
+} where 1 <= plants.size <= 8
 
-// The text after the colon, for each trait that's mentioned.
-type Written = Map<Trait, Text>
+// The text after the colon, by the name of each trait that's mentioned.
+type Written = Map<Text, Text>
 
 // Leaves out what's said about an absent part, since such a file is refused.
-fn written(said: [Said], inherited: Written) -> Written {
+fn written(traits: [Trait], said: [Said], inherited: Written) -> Written {
   var own = Written()
-  for feature in Trait.all {
-    if Trait.all.any(
-      part => feature.is_on(part) and (own.get(part) else inherited.get(part)) == "absent"
-    ) {
-      continue
-    }
+  for at, feature in traits {
+    if feature.parts.any(part => (own.get(part) else inherited.get(part)) == "absent") { continue }
 
-    phrases = feature.phrases()
-    match said[Int(feature)] {
+    phrases = feature.sort.phrases()
+    count = min(phrases.size, feature.phrase_count)
+    match said[at] {
       :nothing => {}
-      :unknown => own[feature] = "unknown"
-      :one(a) => own[feature] = phrases[a % phrases.size]
-      :two(a, b) => own[feature] =
-        Set.of([phrases[a % phrases.size], phrases[b % phrases.size]]).keys().join(" or ")
+      :unknown => own[feature.name] = "unknown"
+      :one(a) => own[feature.name] = phrases[a % count]
+      :two(a, b) =>
+        own[feature.name] = Set.of([phrases[a % count], phrases[b % count]]).keys().join(" or ")
     }
   }
 
@@ -93,72 +128,47 @@ fn written(said: [Said], inherited: Written) -> Written {
 
 data Described { name: Text, genus: Written, own: Written }
 
-fn Described.says(self, feature: Trait) -> Text? { @own.get(feature) else @genus.get(feature) }
+fn Described.says(self, feature: Trait) -> Text? {
+  @own.get(feature.name) else @genus.get(feature.name)
+}
 
-fn Described.allows(self, feature: Trait, observed: Str) -> Bool {
+fn Described.allows(self, traits: [Trait], feature: Trait, observed: Str) -> Bool {
   if @says(feature) is some(phrase) { return phrase == "unknown" or is_true_of(phrase, observed) }
 
-  observed != "absent" or not Trait.all.any(inner => {
+  observed != "absent" or not traits.any(inner => {
     phrase = @says(inner) else "unknown"
-    inner.is_on(feature) and phrase != "unknown" and not phrase.contains("absent")
+    inner.parts.has(feature.name) and phrase != "unknown" and not phrase.contains("absent")
   })
 }
 
-fn Described.may_show(self, feature: Trait) -> Bool {
-  Trait.all.all(part => not feature.is_on(part) or @allows(part, "present"))
-}
-
-fn World.described(self) -> List<Described> {
+fn World.described(self, traits: [Trait]) -> List<Described> {
   List.filled_by(@plants.size, at => {
     plant = @plants[at]
-    genus = written(@genera[plant.genus], Map())
-    Described { name: "G{plant.genus} s{at}", genus, own: written(plant.said, genus) }
+    genus = written(traits, @genera[plant.genus], Map())
+    Described { name: "G{plant.genus} s{at}", genus, own: written(traits, plant.said, genus) }
   })
 }
 
-fn World.file(self) -> Text {
+fn World.file(self, traits: [Trait]) -> Text {
   var text = ""
-  for feature in Trait.all {
-    details = match feature {
-      :shape => ": oval, round, lobed, linear"
-      :height => ": cm"
-      else => ""
-    }
-
-    text.add("{feature.declared} ({@eases[Int(feature)].name}){details}\n")
+  for at, feature in traits {
+    place = feature.parts.first() else "plant"
+    notes = "{@eases[at].name}{if feature.is_marked_floral { ", floral" } else { "" }}"
+    text.add("{feature.sort.keyword} {feature.name} on {place} ({notes}){feature.sort.details}\n")
   }
 
-  for at, said in @genera { text.add("genus G{at}\n{statements(written(said, Map()))}") }
-  for species in @described() {
+  for at, said in @genera {
+    text.add("genus G{at}\n{statements(written(traits, said, Map()))}")
+  }
+
+  for species in @described(traits) {
     text.add("species {species.name}\n{statements(species.own)}")
   }
 
   text
 }
 
-fn statements(own: Written) -> Text {
-  own.map((feature, phrase) => "  {feature.name}: {phrase}\n").join("")
-}
-
-// A specimen only has entries for what can be seen on it.
-type Specimen = Map<Trait, Text>
-
-fn all_specimens(edition: Edition) -> List<Specimen> {
-  var specimens: List<Specimen> = [Map()]
-  for feature in Trait.all {
-    if feature.is_floral and edition is :flowerless { continue }
-    specimens = specimens.flat_map(specimen => {
-      if feature.part is some(part) and specimen.get(part) != "present" { return [specimen] }
-      feature.observations().map(observed => {
-        var longer = specimen
-        longer[feature] = observed
-        longer
-      })
-    })
-  }
-
-  specimens
-}
+fn statements(own: Written) -> Text { own.map((name, phrase) => "  {name}: {phrase}\n").join("") }
 
 // A lead as it's printed. `to` holds a couplet's number, or names.
 data Printed { words: Text, to: List<Text> }
@@ -189,53 +199,111 @@ fn read_leads(page: Str) -> List<Printed> {
   leads
 }
 
-// Returns the position of the lead at which the specimen ends.
-fn follow(leads: [Printed], specimen: Specimen, couplet: Int = 1) -> Int {
-  fitting = [2 * couplet - 2, 2 * couplet - 1].filter(at => {
-    (title, phrase) = leads[at].words.cut(' ')
-    feature = Trait.all.first_where(known => known.title == title) else panic("what's {title}?")
-    observed = specimen.get(feature) else panic("asked about {title}, which can't be seen")
-    is_true_of(phrase else "", observed)
+// Returns the name of the lead's trait, and what it says of that.
+fn Printed.reading(self) -> (Text, Text) {
+  (title, phrase) = @words.cut(' ')
+  (title.trim_suffix(":").lower_ascii(), phrase else "")
+}
+
+// Returns what a specimen may show. For a number, that's each one that the phrases mention, and
+// those just beside it. A real measurement can also fall between two millionths.
+fn observations(sort: Sort, phrases: [Text]) -> List<Text> {
+  if sort is :part | :choice { return sort.phrases().map(phrase => "{phrase}") }
+
+  steps: List<F64> = if sort is :count { [0.0, 1.0] } else { [0.0, 0.0000005, 0.000001, 0.5] }
+  mentioned = "0 1000 {phrases.join(" ")}".replace(",", "").words().filter_map(w => w.to_float())
+  near = mentioned.flat_map(n => steps.flat_map(step => [n - step, n + step]))
+  Set.of(near.filter(n => n >= 0.0).map(n => n.to_fixed(7))).keys()
+}
+
+// A batch of specimens: one for each combination of these observations, by the trait's name. A
+// specimen only shows a trait if its parts are all present.
+type Batch = Map<Text, List<Text>>
+
+fn may_show(batch: Batch, feature: Trait) -> Bool {
+  feature.parts.all(part => batch[part].has("present"))
+}
+
+// A printed key, the traits that its specimens can show, and all the specimens of each species.
+data Trial { leads: List<Printed>, visible: List<Trait>, specimens: Map<Text, Batch> }
+
+// Takes the specimens through a couplet, and adds the ones that end at each lead, by its position.
+fn Trial.follow(self, couplet: Int, batch: Batch, edit arrivals: List<(Int, Batch)>) {
+  pair = [2 * couplet - 2, 2 * couplet - 1]
+  name = @leads[pair[0]].reading().0
+  expect @leads[pair[1]].reading().0 == name
+  feature = @visible.first_where(each => each.name == name) else panic("{name} can't be seen")
+  for part in feature.parts { expect batch[part] == ["present"] }
+
+  sides = pair.map(at => {
+    phrase = @leads[at].reading().1
+    batch[name].filter(observed => is_true_of(phrase, observed))
   })
 
-  expect fitting.size == 1
-  next = leads[fitting[0]].to[0].to_int() else return fitting[0]
-  expect next > couplet
-  follow(leads, specimen, next)
-}
-
-fn is_told_apart(a: Described, b: Described, feature: Trait) -> Bool {
-  a.may_show(feature)
-    and b.may_show(feature)
-    and not feature.observations()
-      .any(value => a.allows(feature, value) and b.allows(feature, value))
-}
-
-fn check_key(world: World, edition: Edition) {
-  page = one_key(parser.parse(world.file()), edition)
-  everyone = world.described()
-  has_couplets = not page.contains("No choices")
-  leads = if has_couplets {
-    read_leads(page)
-  } else {
-    [Printed { words: "", to: everyone.map(each => each.name) }]
-  }
-
-  var reached = Set<(Int, Text)>()
-  for specimen in all_specimens(edition) {
-    fitted =
-      everyone.filter(species => specimen.all((feature, seen) => species.allows(feature, seen)))
-    if fitted.is_empty() { continue }
-
-    ending = if has_couplets { follow(leads, specimen) } else { 0 }
-    for species in fitted {
-      expect leads[ending].to.has(species.name)
-      reached.add((ending, species.name))
+  // Just one of the leads is true of each specimen.
+  expect (sides[0] + sides[1]).sorted() == batch[name].sorted()
+  for side, at in pair {
+    if sides[side].is_empty() { continue }
+    var rest = batch
+    rest[name] = sides[side]
+    if @leads[at].to[0].to_int() is some(next) {
+      expect next > couplet
+      @follow(next, rest, edit arrivals)
+    } else {
+      arrivals.push((at, rest))
     }
+  }
+}
 
-    named = everyone.filter(species => leads[ending].to.has(species.name))
-    for feature, _ in specimen {
-      expect not named.any(a => named.any(b => is_told_apart(a, b, feature)))
+// Checks the names that a batch of specimens is given.
+fn Trial.check_ending(self, names: [Text], batch: Batch) {
+  for feature in @visible {
+    if not may_show(batch, feature) { continue }
+    allowed = names
+      .map(name => @specimens[name])
+      .filter(all => may_show(all, feature))
+      .map(all => all[feature.name])
+
+    expect allowed.all(a => allowed.all(b => a.any(observed => b.has(observed))))
+  }
+}
+
+fn check_key(traits: [Trait], world: World, edition: Edition) {
+  page = one_key(parser.parse(world.file(traits)), edition)
+  everyone = world.described(traits)
+  has_couplets = not page.contains("No choices")
+  leads = if has_couplets { read_leads(page) } else { [read_only_ending(page)] }
+
+  visible = traits.filter(feature => edition is :main or not feature.is_floral(traits))
+  readings = leads.map(lead => lead.reading())
+  all_specimens = Map.of(visible, feature => {
+    printed = readings.filter(reading => reading.0 == feature.name).map(reading => reading.1)
+    described = everyone.filter_map(species => species.says(feature))
+    (feature.name, observations(feature.sort, printed + described))
+  })
+
+  specimens = Map.of(
+    everyone,
+    species => (
+      species.name,
+      Map.of(visible, feature => {
+        (
+          feature.name,
+          all_specimens[feature.name].filter(seen => species.allows(traits, feature, seen)),
+        )
+      }),
+    ),
+  )
+
+  trial = Trial { leads, visible, specimens }
+  var reached = Set<(Int, Text)>()
+  for name, batch in specimens {
+    var arrivals = List<(Int, Batch)>()
+    if has_couplets { trial.follow(1, batch, edit arrivals) } else { arrivals.push((0, batch)) }
+    for (ending, arrived) in arrivals {
+      expect leads[ending].to.has(name)
+      reached.add((ending, name))
+      trial.check_ending(leads[ending].to, arrived)
     }
   }
 
@@ -245,37 +313,42 @@ fn check_key(world: World, edition: Edition) {
   }
 }
 
+// Reads the names from a key that has no couplets.
+fn read_only_ending(page: Str) -> Printed {
+  lines = page.lines().filter(line => line.starts_with("  "))
+  Printed { words: "", to: lines.map(line => "{line.trim().trim_prefix("or ")}") }
+}
+
 test "every specimen that fits a species is led to it, among only those that it overlaps" (
   world: World,
   edition: Edition,
 ) {
   set_time_limit(120s)
-  check_key(world, edition)
+  check_key(usual_traits(), world, edition)
 }
 
 // Generated worlds are mostly tiny and nearly silent, so these are fuller.
-fn full_world(seed: Int) -> World {
-  var rng = random.new(seed)
-  var eases = [flora.Ease.easy; 6], genera = [[Said.nothing; 6]; 2], plants = List<Plant>()
-  for edit ease in eases { ease = flora.Ease.all[rng.below(3)] }
-  for edit genus in genera { genus = random_description(edit rng) }
+fn full_world(traits: [Trait], edit rng: random.Rng) -> World {
+  var eases = [flora.Ease.easy; most_traits], plants = List<Plant>()
+  var genera = [[Said.nothing; most_traits]; 2]
+  for at in 0..traits.size { eases[at] = flora.Ease.all[rng.below(3)] }
+  for edit genus in genera { genus = random_description(traits, edit rng) }
   for _ in 0..2 + rng.below(7) {
-    plants.push(Plant { genus: rng.below(2), said: random_description(edit rng) })
+    plants.push(Plant { genus: rng.below(2), said: random_description(traits, edit rng) })
   }
 
   World { eases, genera, plants }
 }
 
-fn random_description(edit rng: random.Rng) -> [Said; 6] {
-  var description = [Said.nothing; 6]
-  for at, edit said in description {
+fn random_description(traits: [Trait], edit rng: random.Rng) -> [Said; most_traits] {
+  var description = [Said.nothing; most_traits]
+  for at, feature in traits {
     // A part is mostly present, or there would be little else to describe.
-    is_part = Trait.all[at].phrases().has("present")
-    said = match rng.below(12) {
+    description[at] = match rng.below(12) {
       0..=2 => :nothing
       3 => :unknown
       4..=7 => :two(rng.below(12), rng.below(12))
-      else => :one(if is_part and rng.below(3) > 0 { 0 } else { rng.below(12) })
+      else => :one(if feature.sort is :part and rng.below(3) > 0 { 0 } else { rng.below(12) })
     }
   }
 
@@ -284,9 +357,20 @@ fn random_description(edit rng: random.Rng) -> [Said; 6] {
 
 test "the same holds of 500 fuller floras" {
   set_time_limit(120s)
+  traits = usual_traits()
   for seed in 0..500 {
-    for edition in Edition.all { check_key(full_world(seed), edition) }
+    var rng = random.new(seed)
+    world = full_world(traits, edit rng)
+    for edition in Edition.all { check_key(traits, world, edition) }
   }
+}
+
+test "the same holds whatever parts and features are declared" (seed: Int) {
+  set_time_limit(120s)
+  var rng = random.new(seed)
+  traits = random_traits(edit rng)
+  world = full_world(traits, edit rng)
+  for edition in Edition.all { check_key(traits, world, edition) }
 }
 
 const meadow: [u8] = embed "../examples/meadow.flora"
