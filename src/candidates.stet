@@ -78,6 +78,14 @@ pub fn Candidate.may_lack(self, part: Size) -> Bool {
   @values[part].any(range => range.high > present)
 }
 
-pub fn Candidate.may_have_all(self, parts: [Size]) -> Bool {
-  parts.all(part => values.includes(@values[part], present))
+// Returns the positions of the candidates that can have a feature's parts. The others won't be
+// asked about it, so their values for it don't count.
+pub fn with_part(features: Features, group: [Candidate], at: Size) -> List<Size> {
+  parts = flora.parts_of(features, at)
+  var positions = List<Size>()
+  for index, candidate in group {
+    if parts.all(part => values.includes(candidate.values[part], present)) { positions.push(index) }
+  }
+
+  positions
 }

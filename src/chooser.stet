@@ -50,21 +50,20 @@ fn separate(features: Features, group: [Candidate], at: Size) -> Offer? {
 // Once all the candidates overlap, this looks for values that only one of them can have. Asking
 // about every partial overlap would multiply the key's length, but these questions only add to it.
 fn single_out(features: Features, group: [Candidate], at: Size) -> Offer? {
-  if candidates.unconfirmed_part(features, group, at) is not none { return none }
-
-  sets = group.map(candidate => candidate.values[at])
+  asked = candidates.with_part(features, group, at)
+  sets = asked.map(index => group[index].values[at])
   var shares = splits.exclusive_shares(sets)
 
   // A species would be a poor guess if it stood out only because nobody had described the feature.
-  for index, candidate in group {
-    if not candidate.is_stated[at] { shares[index] = 0.0 }
+  for position, index in asked {
+    if not group[index].is_stated[at] { shares[position] = 0.0 }
   }
 
   best = try shares.find_max_by(share => share)
   is_number = features[at].kind is :count | :measure(_)
   if shares[best] == 0.0 or (is_number and shares[best] < least_share) { return none }
 
-  score = shares[best] / F64(features[at].ease.effort)
+  score = shares[best] / F64(effort(features, group, at))
   Offer { first: splits.exclusive_lead(sets, best), score }
 }
 
@@ -81,12 +80,10 @@ fn effort(features: Features, group: [Candidate], at: Size) -> Int {
   features[at].ease.effort + unconfirmed.sum(part => features[part].ease.effort)
 }
 
-// Only the candidates that can have the feature's part count, since the others won't be asked.
 fn best_split(features: Features, group: [Candidate], at: Size) -> Split? {
-  parts = flora.parts_of(features, at)
   var tally = Map<Values, Int>()
-  for candidate in group {
-    if candidate.may_have_all(parts) { tally.increment(candidate.values[at]) }
+  for index in candidates.with_part(features, group, at) {
+    tally.increment(group[index].values[at])
   }
 
   match features[at].kind {

@@ -127,8 +127,28 @@ test "values that only one of some overlapping species has are split off" {
   expect outline_of(["length: 3-5", "length: 5-8"]) == "length(b, length(a, a+b))"
 }
 
+test "a species is split off by what's on a part that may be missing" {
+  unsure = "petals: present or absent"
+  expect outline_of(["{unsure}; colour: red or white", "{unsure}; colour: red or blue"])
+    == "petals(colour(a, colour(b, a+b)), a+b)"
+  expect outline_of(["{unsure}; length: 2-6", "{unsure}; length: 4-12"])
+    == "petals(length(b, length(a, a+b)), a+b)"
+}
+
+test "what a species would have on a part that it lacks doesn't count" {
+  expect outline_of([
+    "petals: unknown; length: 2-6",
+    "petals: unknown; length: 2-6",
+    "petals: absent",
+  ]) == "a+b+c"
+  expect outline_of(["petals: unknown; length: 2-6", "petals: absent"])
+    == "flowers(petals(a, a+b), b)"
+}
+
 test "a sliver of a range isn't worth a couplet" {
   expect outline_of(["length: 10-50", "length: 10-55"]) == "a+b"
+  expect outline_of(["number: 1-4", "number: 1-5"]) == "a+b"
+  expect outline_of(["number: 1-3", "number: 1-4"]) == "number(b, a+b)"
 }
 
 test "a species isn't singled out by what nobody has described" {
