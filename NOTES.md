@@ -4,9 +4,11 @@
 - **When is a part "known to exist"?** Here, when a lead above says that it's present, or when every
   species that's still possible always has it. Asking in the second case would give a lead that goes
   nowhere.
-- **When can species "not be separated"?** Here, when their descriptions overlap in every feature
-  that the key may use. If much of a range belongs to just one of them, the key splits that off
-  first. It doesn't list every combination of overlaps, which would make it many times longer.
+- **When can species "not be separated"?** Here, as rule 4 says. That leaves two cases in which a
+  shared ending may name a species that my specimen doesn't fit. One is a count or a measurement in
+  which the species overlap: of `2-12`, `2-12` and `2-4`, a specimen with 10 is given all three.
+  Following up such overlaps took a trial key for 8 species from 17 couplets to 7,118. The other is
+  a state or a part that's only possible because it's unknown for another species.
 - **What does a description's silence mean?** Here, that the feature is unknown, so any value fits.
   That makes a key longer, but never wrong.
 - **Should there be a limit on a key's length?** The spec gives none, so there's none. Very thin
@@ -17,8 +19,10 @@
 2. I'm asked about a feature only once its part is known to be there, and exactly one of the two
    choices is true of my specimen.
 3. The key for specimens without flowers never asks about flowers, and keeps the other rules.
-4. Species that can't be separated are listed together. Two that a feature of my specimen tells apart
-   never are.
+4. Species that can't be separated are listed together. Two never are if my specimen shows a feature
+   that both can have, and either
+   - they have no state or number of it in common, or
+   - one's description gives my specimen's state, and the other's doesn't allow it.
 5. A species has its genus's features, except where its own description says otherwise.
 6. A mistake in my descriptions is reported with its line, and is never turned into a key.
 
@@ -31,6 +35,8 @@
 - A measurement is cut at the roundest number in the middle half of the gap between two ranges.
 - Among species that all overlap, one is split off by any state that only it has, or by numbers that
   make up at least a quarter of its remaining range. A feature that's unknown for it doesn't count.
+  A range such as `10 or more` has no end, so no range that does end is a quarter of it.
+- After that, any state that rule 4 still needs is asked about, with the easiest feature first.
 - A lead only lists the states or counts of species that are still possible, so a specimen that fits
   no description may match neither lead. It may also reach a name, since not every feature is asked.
 - In the main key, "Flowers absent" means that the species has none. The other key never asks it.

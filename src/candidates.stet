@@ -1,10 +1,18 @@
 // The species that are still possible at some point in a key.
-import ./flora { Feature, Features, needs_flowers, present }
+import ./flora { Feature, Features, Flora, needs_flowers, present }
 import ./specimens { Specimen, fits, shows }
 import ./values { Range, Value, Values, holds }
 
 // `values` is the species' description, less the values that the leads so far have ruled out.
 pub data Candidate { species: Size, values: List<Values>, is_stated: List<Bool> }
+
+pub fn everyone(plants: Flora) -> List<Candidate> {
+  List.filled_by(plants.species.size, at => Candidate {
+    species: at,
+    values: plants.species[at].values,
+    is_stated: plants.species[at].is_stated,
+  })
+}
 
 // Says whether the species is among the candidates, with a description that the specimen fits.
 pub spec fn is_possible(

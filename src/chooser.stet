@@ -11,7 +11,7 @@ const least_share = 0.25
 // The first lead has these values of the feature, and the second lead has the others.
 pub data Question { feature: Size, first: Values }
 
-// Returns none if the candidates have to be listed together.
+// Returns none if no question separates two candidates or singles one out.
 pub fn choose(features: Features, edition: Edition, group: [Candidate]) -> Question? {
   claim if result is some(question) {
     edition == :main or not needs_flowers(features, question.feature)
@@ -47,8 +47,8 @@ fn separate(features: Features, group: [Candidate], at: Size) -> Offer? {
   Offer { first: split.first, score, margin: split.margin }
 }
 
-// Once all the candidates overlap, this looks for values that only one of them can have. Asking
-// about every partial overlap would multiply the key's length, but these questions only add to it.
+// Once all the candidates overlap, this looks for values that only one of them can have. These
+// questions lead straight to a name, so they add the least to the key's length.
 fn single_out(features: Features, group: [Candidate], at: Size) -> Offer? {
   asked = candidates.with_part(features, group, at)
   sets = asked.map(index => group[index].values[at])
@@ -60,7 +60,7 @@ fn single_out(features: Features, group: [Candidate], at: Size) -> Offer? {
   }
 
   best = try shares.find_max_by(share => share)
-  is_number = features[at].kind is :count | :measure(_)
+  is_number = not features[at].has_states()
   if shares[best] == 0.0 or (is_number and shares[best] < least_share) { return none }
 
   score = shares[best] / F64(effort(features, group, at))

@@ -225,7 +225,12 @@ fn may_show(batch: Batch, feature: Trait) -> Bool {
 }
 
 // A printed key, the traits that its specimens can show, and all the specimens of each species.
-data Trial { leads: List<Printed>, visible: List<Trait>, specimens: Map<Text, Batch> }
+data Trial {
+  leads: List<Printed>,
+  visible: List<Trait>,
+  everyone: List<Described>,
+  specimens: Map<Text, Batch>,
+}
 
 // Takes the specimens through a couplet, and adds the ones that end at each lead, by its position.
 fn Trial.follow(self, couplet: Int, batch: Batch, edit arrivals: List<(Int, Batch)>) {
@@ -255,16 +260,25 @@ fn Trial.follow(self, couplet: Int, batch: Batch, edit arrivals: List<(Int, Batc
   }
 }
 
-// Checks the names that a batch of specimens is given.
+// Checks the names that a batch of specimens is given, against rule 4 in NOTES.md.
 fn Trial.check_ending(self, names: [Text], batch: Batch) {
   for feature in @visible {
     if not may_show(batch, feature) { continue }
-    allowed = names
-      .map(name => @specimens[name])
-      .filter(all => may_show(all, feature))
-      .map(all => all[feature.name])
+    named = @everyone.filter(species => {
+      names.has(species.name) and may_show(@specimens[species.name], feature)
+    })
 
-    expect allowed.all(a => allowed.all(b => a.any(observed => b.has(observed))))
+    for one in named {
+      own = @specimens[one.name][feature.name]
+      is_given = feature.sort is :part | :choice and (one.says(feature) else "unknown") != "unknown"
+      for other in named {
+        allowed = @specimens[other.name][feature.name]
+        expect own.any(observed => allowed.has(observed))
+        for observed in batch[feature.name] {
+          if is_given and own.has(observed) { expect allowed.has(observed) }
+        }
+      }
+    }
   }
 }
 
@@ -295,7 +309,7 @@ fn check_key(traits: [Trait], world: World, edition: Edition) {
     ),
   )
 
-  trial = Trial { leads, visible, specimens }
+  trial = Trial { leads, visible, everyone, specimens }
   var reached = Set<(Int, Text)>()
   for name, batch in specimens {
     var arrivals = List<(Int, Batch)>()
@@ -319,7 +333,7 @@ fn read_only_ending(page: Str) -> Printed {
   Printed { words: "", to: lines.map(line => "{line.trim().trim_prefix("or ")}") }
 }
 
-test "every specimen that fits a species is led to it, among only those that it overlaps" (
+test "every specimen that fits a species is led to it, and to none that rule 4 excludes" (
   world: World,
   edition: Edition,
 ) {

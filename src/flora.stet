@@ -38,6 +38,8 @@ pub fn Feature.states(self) -> List<Text> {
   }
 }
 
+pub fn Feature.has_states(self) -> Bool { @kind is :part | :choice(_) }
+
 // Returns every value that a specimen could show.
 pub fn Feature.all_values(self) -> Values {
   match @kind {

@@ -4,6 +4,7 @@ import ./chooser { Question }
 import ./flora { Edition, Feature, Features, Flora, present }
 import ./specimens { Specimen, fits, shows }
 import ./values { Range, Value, Values, holds }
+import ./leftovers
 
 pub type Key = ending(species: List<Size>) | couplet(feature: Size, first: Lead, second: Lead)
 
@@ -39,13 +40,7 @@ pub fn build(plants: Flora, edition: Edition) -> Key {
     }
   }
 
-  everyone = List.filled_by(plants.species.size, at => Candidate {
-    species: at,
-    values: plants.species[at].values,
-    is_stated: plants.species[at].is_stated,
-  })
-
-  grow(plants.features, edition, everyone)
+  grow(plants.features, edition, candidates.everyone(plants))
 }
 
 fn grow(features: Features, edition: Edition, take group: List<Candidate>) -> Key {
@@ -57,8 +52,9 @@ fn grow(features: Features, edition: Edition, take group: List<Candidate>) -> Ke
     }
   }
 
-  wanted =
-    chooser.choose(features, edition, group) else return :ending(group.map(each => each.species))
+  wanted = chooser.choose(features, edition, group)
+    else leftovers.question(features, edition, group)
+    else return :ending(group.map(each => each.species))
   question = askable(features, group, wanted)
   first = branch(features, group, question.feature, question.first)
   second = branch(features, group, question.feature, values.outside(question.first))

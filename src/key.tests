@@ -127,6 +127,20 @@ test "values that only one of some overlapping species has are split off" {
   expect outline_of(["length: 3-5", "length: 5-8"]) == "length(b, length(a, a+b))"
 }
 
+test "a state rules out a species that can't have it, however many others can" {
+  expect outline_of(["colour: red or white", "colour: red or white", "colour: red"])
+    == "colour(a+b, a+b+c)"
+  expect outline_of(["colour: red or white", "colour: white or blue", "colour: red or blue"])
+    == "colour(b+c, colour(a+c, a+b))"
+
+  unsure = "petals: present or absent"
+  expect outline_of([unsure, unsure, "petals: present"]) == "flowers(petals(a+b, a+b+c), a+b)"
+}
+
+test "numbers that several species share aren't worth a couplet" {
+  expect outline_of(["length: 2-12", "length: 2-12", "length: 2-4"]) == "a+b+c"
+}
+
 test "a species is split off by what's on a part that may be missing" {
   unsure = "petals: present or absent"
   expect outline_of(["{unsure}; colour: red or white", "{unsure}; colour: red or blue"])

@@ -1,0 +1,38 @@
+import ./parser
+
+const glossary = """
+  part flowers on plant
+  feature colour on flowers (easy): red, white
+  feature habit on plant (hard): herb, shrub
+  feature sap on plant: clear, milky
+  count stems on plant
+  genus X
+
+  """
+
+// Takes each species' statements with semicolons between them.
+fn asked_about(descriptions: [Str], edition: Edition = :main) -> Text? {
+  var text = copy glossary
+  for at, statements in descriptions {
+    text.add("species X {at}\n {statements.replace(";", "\n")}\n")
+  }
+
+  plants = parser.parse(text)
+  found = try question(plants.features, edition, candidates.everyone(plants))
+  plants.features[found.feature].name
+}
+
+test "the easiest feature that may be used is asked about" {
+  plants = [
+    "colour: red; habit: herb; sap: clear",
+    "colour: red or white; habit: herb or shrub; sap: clear or milky",
+  ]
+
+  expect asked_about(plants) == "colour"
+  expect asked_about(plants, :flowerless) == "sap"
+}
+
+test "numbers need a question only if they have nothing in common" {
+  expect asked_about(["stems: 1-9", "stems: 1 or 3", "stems: 2"]) == "stems"
+  expect asked_about(["stems: 1-9", "stems: 1 or 3", "stems: 3"]) is none
+}
