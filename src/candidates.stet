@@ -1,12 +1,21 @@
 // The species that are still possible at some point in a key.
+part proofs/candidates
+
 import ./flora { Feature, Features, Flora, needs_flowers, present }
-import ./specimens { Specimen, fits, shows }
-import ./values { Range, Value, Values, holds }
+import ./specimens { Specimen, can_have, fits, shows, tells_apart }
+import ./values { Range, Value, Values, holds, share_a_value }
 
 // `values` is the species' description, less the values that the leads so far have ruled out.
 pub data Candidate { species: Size, values: List<Values>, is_stated: List<Bool> }
 
 pub fn everyone(plants: Flora) -> List<Candidate> {
+  claim result.size == plants.species.size
+  claim every at, candidate in result {
+    candidate.species == at
+      and candidate.values == plants.species[at].values
+      and candidate.is_stated == plants.species[at].is_stated
+  }
+
   List.filled_by(plants.species.size, at => Candidate {
     species: at,
     values: plants.species[at].values,
@@ -26,6 +35,21 @@ pub spec fn is_possible(
   }
 }
 
+// One of a specimen's features, and two species that it might tell apart.
+pub data Contrast { specimen: Specimen, feature: Size, one: Size, other: Size }
+
+// Says whether it does tell them apart, or one of them is already out of the group.
+pub spec fn is_decisive(features: [Feature], group: [Candidate], contrast: Contrast) -> Bool {
+  Contrast { specimen, feature, .. } = contrast
+  every one in group {
+    every other in group {
+      if one.species == contrast.one and other.species == contrast.other {
+        tells_apart(features, specimen, feature, one.values, one.is_stated, other.values)
+      }
+    }
+  }
+}
+
 // Returns the candidates that are left if a feature has one of these values.
 pub fn narrowed(group: [Candidate], at: Size, lead: [Range]) -> List<Candidate> {
   claim every features: List<Feature> {
@@ -40,6 +64,10 @@ pub fn narrowed(group: [Candidate], at: Size, lead: [Range]) -> List<Candidate> 
     }
   }
 
+  claim every narrow in result {
+    any candidate in group { is_narrowed(narrow, candidate, at, lead) }
+  }
+
   var left = List<Candidate>()
   for candidate in group {
     if values.overlap(candidate.values[at], lead) { left.push(restricted(candidate, at, lead)) }
@@ -48,7 +76,21 @@ pub fn narrowed(group: [Candidate], at: Size, lead: [Range]) -> List<Candidate> 
   left
 }
 
+// Says whether a candidate is another one, less its values for a feature that aren't in the lead.
+pub spec fn is_narrowed(narrow: Candidate, wide: Candidate, at: Size, lead: [Range]) -> Bool {
+  narrow.species == wide.species
+    and narrow.is_stated == wide.is_stated
+    and at < narrow.values.size
+    and narrow.values.size == wide.values.size
+    and narrow.values == wide.values.with_item_at(at, narrow.values[at])
+    and every value: Value {
+      holds(narrow.values[at], value) == (holds(wide.values[at], value) and holds(lead, value))
+    }
+}
+
 fn restricted(candidate: Candidate, at: Size, lead: [Range]) -> Candidate {
+  claim is_narrowed(result, candidate, at, lead)
+
   var narrow = candidate
   narrow.values[at] = values.common(candidate.values[at], lead)
   narrow
@@ -89,6 +131,14 @@ pub fn Candidate.may_lack(self, part: Size) -> Bool {
 // Returns the positions of the candidates that can have a feature's parts. The others won't be
 // asked about it, so their values for it don't count.
 pub fn with_part(features: Features, group: [Candidate], at: Size) -> List<Size> {
+  claim every index in result {
+    index < group.size and can_have(features, group[index].values, at)
+  }
+
+  claim every index, candidate in group {
+    if can_have(features, candidate.values, at) { result.has(index) }
+  }
+
   parts = flora.parts_of(features, at)
   var positions = List<Size>()
   for index, candidate in group {

@@ -5,13 +5,13 @@
 //     count petal number on petals
 //     measure petal length on petals: mm
 import unicode
-import ./flora { Ease, Feature, Kind }
+import ./flora { Ease, Feature, Features, Kind }
 import ./syntax { Mistake }
 
 pub type Keyword = part | feature | count | measure
 
 // The features that have been declared so far.
-pub type Glossary { pub readonly features: List<Feature> = [], positions: Map<Text, Size> = Map() }
+pub type Glossary { pub readonly features: Features = [], positions: Map<Text, Size> = Map() }
 
 pub fn Glossary.new() -> Glossary { Glossary {} }
 

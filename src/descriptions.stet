@@ -1,5 +1,5 @@
 // Works out all that's known of a species, from its own description and its genus's.
-import ./flora { Feature, Species, absent, present }
+import ./flora { Features, Species, absent, present }
 import ./values { Values }
 
 // `values` is none if the feature is said to be unknown.
@@ -19,7 +19,7 @@ pub fn inherit(genus: Description, own: Description) -> Description {
 
 // A feature that nobody mentions can have any value. But to describe what's on a part is to say
 // that the part is there, unless another statement is about the part itself.
-pub fn resolve(features: [Feature], name: Str, description: Description) -> Species {
+pub fn resolve(features: Features, name: Str, description: Description) -> Species {
   var species = Species {
     name,
     values: features.map(feature => feature.all_values()),
@@ -38,7 +38,7 @@ pub fn resolve(features: [Feature], name: Str, description: Description) -> Spec
 
 // Returns a part that the statement describes although the description says that it's absent.
 pub fn missing_part(
-  features: [Feature],
+  features: Features,
   description: Description,
   at: Size,
   statement: Statement,
@@ -48,7 +48,7 @@ pub fn missing_part(
 }
 
 // "Petals: absent" is also true of a fern, so it doesn't imply flowers.
-fn implied_parts(features: [Feature], at: Size, statement: Statement) -> List<Size> {
+fn implied_parts(features: Features, at: Size, statement: Statement) -> List<Size> {
   stated = statement.values else return []
   if features[at].kind is :part and values.includes(stated, absent) { return [] }
   flora.parts_of(features, at)

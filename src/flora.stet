@@ -62,10 +62,24 @@ pub data Species {
 
 pub data Flora { features: Features, species: List<Species> }
 
+// Says whether a feature is on a part, or on something that's on it.
+pub spec fn is_on(features: [Feature], at: Int, outer: Int) -> Bool {
+  decreases max(at, 0)
+
+  feature = features.get(at) else return false
+  feature.part is some(part) and part < at and (part == outer or is_on(features, part, outer))
+}
+
 // Returns the part that a feature is on, then the part which that is on, and so on.
-pub fn parts_of(features: [Feature], at: Size) -> List<Size> {
+pub fn parts_of(features: Features, at: Size) -> List<Size> {
+  claim every part: Size { result.has(part) == is_on(features, at, part) }
+
   var parts = List<Size>(), inner = at
   while features[inner].part is some(part) {
+    invariant every outer: Size {
+      is_on(features, at, outer) == (parts.has(outer) or is_on(features, inner, outer))
+    }
+
     parts.push(part)
     inner = part
   }

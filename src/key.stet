@@ -1,34 +1,50 @@
 // Builds a key, as a tree of paired choices.
-import ./candidates { Candidate, is_possible }
+import ./candidates { Candidate, Contrast, is_decisive, is_possible }
 import ./chooser { Question }
 import ./flora { Edition, Feature, Features, Flora, present }
-import ./specimens { Specimen, fits, shows }
-import ./values { Range, Value, Values, holds }
 import ./leftovers
+import ./specimens { Specimen, fits, shows, tells_apart }
+import ./values { Range, Value, Values, holds }
 
 pub type Key = ending(species: List<Size>) | couplet(feature: Size, first: Lead, second: Lead)
 
 // One of a couplet's two choices: a specimen that has one of these values goes on to `next`.
 pub data Lead { values: Values, next: Key }
 
-// Follows the key as a person would. They have to be able to see each feature that it asks about,
-// find just one of the two leads true, and reach an ending that names the species.
-pub spec fn identifies(features: [Feature], key: Key, specimen: Specimen, species: Size) -> Bool {
+// Follows the key as a person would, and returns the species at the ending. It's none unless they
+// can see each feature that's asked about, and find just one of the two leads true.
+pub spec fn ending_for(features: [Feature], key: Key, specimen: Specimen) -> List<Size>? {
   match key {
-    :ending(named) => named.has(species)
+    :ending(named) => named
     :couplet(at, first, second) => {
-      if not shows(features, specimen, at) { return false }
+      if not shows(features, specimen, at) { return none }
       match (holds(first.values, specimen.values[at]), holds(second.values, specimen.values[at])) {
-        (true, false) => identifies(features, first.next, specimen, species)
-        (false, true) => identifies(features, second.next, specimen, species)
-        else => false
+        (true, false) => ending_for(features, first.next, specimen)
+        (false, true) => ending_for(features, second.next, specimen)
+        else => none
       }
     }
   }
 }
 
+pub spec fn identifies(features: [Feature], key: Key, specimen: Specimen, species: Size) -> Bool {
+  ending_for(features, key, specimen) is some(named) and named.has(species)
+}
+
+spec fn lists_together(features: [Feature], key: Key, contrast: Contrast) -> Bool {
+  contrast.one != contrast.other
+    and ending_for(features, key, contrast.specimen) is some(named)
+    and named.has(contrast.one)
+    and named.has(contrast.other)
+}
+
 spec fn is_for(edition: Edition, specimen: Specimen) -> Bool {
   edition == :flowerless or specimen.is_complete
+}
+
+// Says whether the edition may ask about all that the specimen shows.
+spec fn can_use_all(edition: Edition, specimen: Specimen) -> Bool {
+  edition == :main or not specimen.is_complete
 }
 
 pub fn build(plants: Flora, edition: Edition) -> Key {
@@ -37,6 +53,19 @@ pub fn build(plants: Flora, edition: Edition) -> Key {
       if is_for(edition, specimen) and fits(plants.features, specimen, species.values) {
         identifies(plants.features, result, specimen, at)
       }
+    }
+  }
+
+  // Two species that a specimen tells apart aren't both at its ending.
+  claim every contrast: Contrast {
+    if can_use_all(edition, contrast.specimen)
+        and plants.species.get(contrast.one) is some(one)
+        and plants.species.get(contrast.other) is some(other)
+        and tells_apart(
+          plants.features, contrast.specimen, contrast.feature, one.values, one.is_stated,
+          other.values,
+        ) {
+      not lists_together(plants.features, result, contrast)
     }
   }
 
@@ -49,6 +78,12 @@ fn grow(features: Features, edition: Edition, take group: List<Candidate>) -> Ke
       if is_for(edition, specimen) and is_possible(features, old group, specimen, species) {
         identifies(features, result, specimen, species)
       }
+    }
+  }
+
+  claim every contrast: Contrast {
+    if can_use_all(edition, contrast.specimen) and is_decisive(features, old group, contrast) {
+      not lists_together(features, result, contrast)
     }
   }
 
@@ -97,7 +132,25 @@ fn branch(features: Features, group: [Candidate], at: Size, offered: [Range]) ->
     }
   }
 
+  claim every contrast: Contrast {
+    if is_decisive(features, group, contrast)
+        and shows(features, contrast.specimen, at)
+        and holds(result.values, contrast.specimen.values[at]) {
+      is_decisive(features, result.group, contrast)
+    }
+  }
+
   left = candidates.narrowed(group, at, offered)
+  prove every contrast: Contrast {
+    if is_decisive(features, group, contrast)
+        and shows(features, contrast.specimen, at)
+        and holds(offered, contrast.specimen.values[at]) {
+      is_decisive(features, left, contrast)
+    }
+  } by {
+    candidates.stays_decisive(features, group, at, offered, left, contrast)
+  }
+
   if features[at].kind is :measure(_) { return Branch { values: offered, group: left } }
   Branch { values: values.common(offered, candidates.possible_values(group, at)), group: left }
 }

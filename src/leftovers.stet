@@ -2,11 +2,33 @@
 // finds any that are still needed once it has none to offer.
 import ./candidates { Candidate }
 import ./chooser { Question }
-import ./flora { Edition, Feature, Features }
+import ./flora { Edition, Feature, Features, needs_flowers }
+import ./specimens { Specimen, can_have, tells_apart }
 import ./values { Values }
+
+// Says whether a feature tells no two candidates apart, whatever the specimen.
+pub spec fn is_settled(features: [Feature], group: [Candidate], at: Int) -> Bool {
+  every one in group {
+    every other in group {
+      every specimen: Specimen {
+        not tells_apart(features, specimen, at, one.values, one.is_stated, other.values)
+      }
+    }
+  }
+}
 
 // Returns a question that can rule out a candidate, about the easiest feature that has one.
 pub fn question(features: Features, edition: Edition, group: [Candidate]) -> Question? {
+  claim if result is some(found) {
+    edition == :main or not needs_flowers(features, found.feature)
+  }
+
+  claim if result is none and group.size >= 2 {
+    every at in 0..features.size {
+      if edition == :main or not needs_flowers(features, at) { is_settled(features, group, at) }
+    }
+  }
+
   if group.size < 2 { return none }
 
   for ease in flora.Ease.all {
@@ -22,25 +44,35 @@ pub fn question(features: Features, edition: Edition, group: [Candidate]) -> Que
 // What a candidate says of one feature.
 data Entry { values: Values, is_stated: Bool }
 
+fn Entry.of(candidate: Candidate, at: Size) -> Entry {
+  Entry { values: candidate.values[at], is_stated: candidate.is_stated[at] }
+}
+
+// To follow up every partial overlap between numbers would make a key hundreds of times longer.
+fn Entry.rules_out(self, other: Entry, has_states: Bool) -> Bool {
+  if not values.overlap(@values, other.values) { return true }
+  has_states and @is_stated and values.overlap(@values, values.outside(other.values))
+}
+
 // Returns a lead that's true of one candidate's values, or some of them, and of none of another's.
 fn ruling_lead(features: Features, group: [Candidate], at: Size) -> Values? {
-  // Thousands of species may overlap, but few of their entries differ.
-  var entries = Set<Entry>()
-  for index in candidates.with_part(features, group, at) {
-    candidate = group[index]
-    _ = entries.add(Entry { values: candidate.values[at], is_stated: candidate.is_stated[at] })
-  }
+  claim if result is none { is_settled(features, group, at) }
 
-  for other in entries {
-    beyond = values.outside(other.values)
-    for one in entries {
-      // To follow up every partial overlap between numbers would make a key hundreds of times
-      // longer.
-      has_own_state =
-        one.is_stated and features[at].has_states() and values.overlap(one.values, beyond)
-      if has_own_state or not values.overlap(one.values, other.values) { return beyond }
+  entries = distinct_entries(features, group, at)
+  has_states = features[at].has_states()
+  other = try entries.first_where(other => entries.any(one => one.rules_out(other, has_states)))
+  values.outside(other.values)
+}
+
+// Thousands of species may overlap, but few of their entries differ.
+fn distinct_entries(features: Features, group: [Candidate], at: Size) -> List<Entry> {
+  claim every candidate in group {
+    if can_have(features, candidate.values, at) {
+      at < candidate.values.size
+        and at < candidate.is_stated.size
+        and result.has(Entry.of(candidate, at))
     }
   }
 
-  none
+  Set.of(candidates.with_part(features, group, at).map(index => Entry.of(group[index], at))).keys()
 }

@@ -1,6 +1,6 @@
 // What it means for a specimen to fit a description. Only claims use this.
-import ./flora { Feature, present }
-import ./values { Value, Values, holds }
+import ./flora { Feature, is_on, needs_flowers, present }
+import ./values { Value, Values, holds, share_a_value }
 
 // It has a value for each feature. A value means nothing if the specimen doesn't show that feature.
 pub data Specimen {
@@ -12,11 +12,19 @@ pub data Specimen {
 // on.
 pub spec fn shows(features: [Feature], specimen: Specimen, at: Int) -> Bool {
   decreases max(at, 0)
+  claim if result and needs_flowers(features, at) { specimen.is_complete }
 
   if not 0 <= at < features.size or specimen.values.size != features.size { return false }
   if features[at].is_floral and not specimen.is_complete { return false }
   part = features[at].part else return true
   part < at and shows(features, specimen, part) and specimen.values[part] == present
+}
+
+pub proof fn has_its_parts(features: [Feature], specimen: Specimen, at: Int, part: Size) {
+  require shows(features, specimen, at)
+  claim if is_on(features, at, part) {
+    part < specimen.values.size and specimen.values[part] == present
+  }
 }
 
 // Says whether each feature that the specimen shows has one of the described values.
@@ -26,4 +34,32 @@ pub spec fn fits(features: [Feature], specimen: Specimen, described: [Values]) -
     and every at in 0..features.size {
       if shows(features, specimen, at) { holds(described[at], specimen.values[at]) }
     }
+}
+
+// Says whether a description allows the part that a feature is on, and each part that that's on.
+pub spec fn can_have(features: [Feature], described: [Values], at: Int) -> Bool {
+  every part: Size {
+    if is_on(features, at, part) { part < described.size and holds(described[part], present) }
+  }
+}
+
+// Says whether one of the specimen's features tells two descriptions apart, as rule 4 in NOTES.md
+// has it. `is_stated` is about the first one.
+pub spec fn tells_apart(
+  features: [Feature],
+  specimen: Specimen,
+  at: Int,
+  one: [Values],
+  is_stated: [Bool],
+  other: [Values],
+) -> Bool {
+  if not 0 <= at < min(one.size, other.size) or not shows(features, specimen, at) { return false }
+  if not can_have(features, one, at) or not can_have(features, other, at) { return false }
+  if not share_a_value(one[at], other[at]) { return true }
+
+  seen = specimen.values[at]
+  features[at].kind is :part | :choice(_)
+    and is_stated.get(at) == true
+    and holds(one[at], seen)
+    and not holds(other[at], seen)
 }

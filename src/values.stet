@@ -15,6 +15,10 @@ pub spec fn holds(values: [Range], value: Int) -> Bool {
   any range in values { range.low <= value <= range.high }
 }
 
+pub spec fn share_a_value(a: [Range], b: [Range]) -> Bool {
+  any value: Value { holds(a, value) and holds(b, value) }
+}
+
 pub fn between(low: Value, high: Value) -> Values {
   require low <= high
 
@@ -30,8 +34,14 @@ pub fn includes(values: [Range], value: Value) -> Bool {
 }
 
 pub fn overlap(a: [Range], b: [Range]) -> Bool {
-  claim every value: Value {
-    if holds(a, value) and holds(b, value) { result }
+  claim result == share_a_value(a, b)
+
+  prove every x in a {
+    every y in b {
+      if x.low <= y.high and y.low <= x.high {
+        holds(a, max(x.low, y.low)) and holds(b, max(x.low, y.low))
+      }
+    }
   }
 
   a.any(x => b.any(y => x.low <= y.high and y.low <= x.high))
