@@ -1,12 +1,12 @@
 // The species that are still possible at some point in a key.
 part proofs/candidates
 
-import ./flora { Feature, Features, Flora, needs_flowers, present }
+import ./flora { Feature, Features, Flora, is_on, needs_flowers, present }
 import ./specimens { Specimen, can_have, fits, shows, tells_apart }
-import ./values { Range, Value, Values, holds, share_a_value }
+import ./values { Allowed, Range, Value, Values, holds, share_a_value }
 
 // `values` is the species' description, less the values that the leads so far have ruled out.
-pub data Candidate { species: Size, values: List<Values>, is_stated: List<Bool> }
+pub data Candidate { species: Size, values: List<Allowed>, is_stated: List<Bool> }
 
 pub fn everyone(plants: Flora) -> List<Candidate> {
   claim result.size == plants.species.size
@@ -48,6 +48,46 @@ pub spec fn is_decisive(features: [Feature], group: [Candidate], contrast: Contr
       }
     }
   }
+}
+
+// Says whether some candidate allows this value of a feature.
+pub spec fn allows(group: [Candidate], at: Int, value: Int) -> Bool {
+  any candidate in group {
+    0 <= at < candidate.values.size and holds(candidate.values[at], value)
+  }
+}
+
+// Says whether some candidate allows a value that the lead is false of.
+pub spec fn rules_something_out(group: [Candidate], at: Size, lead: [Range]) -> Bool {
+  any value: Value { allows(group, at, value) and not holds(lead, value) }
+}
+
+// Says whether a couplet with this lead would rule something out on both sides.
+pub spec fn is_divided(group: [Candidate], at: Size, lead: [Range]) -> Bool {
+  rules_something_out(group, at, lead)
+    and any value: Value { allows(group, at, value) and holds(lead, value) }
+}
+
+pub fn divides(group: [Candidate], at: Size, lead: [Range]) -> Bool {
+  claim result == is_divided(group, at, lead)
+
+  rest = values.outside(lead)
+  group.any(candidate => values.overlap(candidate.values[at], lead))
+    and group.any(candidate => values.overlap(candidate.values[at], rest))
+}
+
+// Counts the values that are still possible, over the first so many features. Every couplet lowers
+// this, which is why a key comes to an end.
+pub spec fn breadth(group: [Candidate], feature_count: Size) -> Int {
+  claim result >= 0
+
+  range_list(0, feature_count).sum(at => feature_breadth(group, at))
+}
+
+spec fn feature_breadth(group: [Candidate], at: Int) -> Int {
+  claim result >= 0
+
+  range_list(0, values.unlimited + 1).sum(value => if allows(group, at, value) { 1 } else { 0 })
 }
 
 // Returns the candidates that are left if a feature has one of these values.
@@ -110,6 +150,7 @@ pub fn possible_values(group: [Candidate], at: Size) -> Values {
 // Returns the outermost of a feature's parts that some candidate may lack. That part can be asked
 // about now, and has to be asked about before the feature can.
 pub fn unconfirmed_part(features: Features, group: [Candidate], at: Size) -> Size? {
+  decreases at
   claim every specimen: Specimen {
     every candidate in group {
       if fits(features, specimen, candidate.values)
@@ -119,12 +160,21 @@ pub fn unconfirmed_part(features: Features, group: [Candidate], at: Size) -> Siz
     }
   }
 
+  claim if result is some(part) {
+    is_on(features, at, part)
+      and any value: Value { allows(group, part, value) and value != present }
+  }
+
   part = try features[at].part
   if unconfirmed_part(features, group, part) is some(outer) { return outer }
   if group.any(candidate => candidate.may_lack(part)) { part } else { none }
 }
 
 pub fn Candidate.may_lack(self, part: Size) -> Bool {
+  require part < @values.size
+  claim result == any value: Value { holds(@values[part], value) and value != present }
+
+  prove every range in @values[part] { holds(@values[part], range.high) }
   @values[part].any(range => range.high > present)
 }
 

@@ -14,7 +14,8 @@ pub data Question { feature: Size, first: Values }
 // Returns none if no question separates two candidates or singles one out.
 pub fn choose(features: Features, edition: Edition, group: [Candidate]) -> Question? {
   claim if result is some(question) {
-    edition == :main or not needs_flowers(features, question.feature)
+    question.feature < features.size
+      and (edition == :main or not needs_flowers(features, question.feature))
   }
 
   if group.size < 2 { return none }

@@ -33,6 +33,8 @@ pub fn Glossary.declare(edit self, keyword: Keyword, text: Str) {
   is_floral = notes.has("floral") or ["flower", "flowers"].any(word => syntax.same_name(name, word))
   feature = Feature { name, kind, part: @part(place), ease, is_floral }
   @positions[unicode.name_key(name)] = @features.size
+
+  // allow(slow-guard): a file declares at most a few hundred features.
   @features.push(feature)
 }
 

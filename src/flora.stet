@@ -1,5 +1,5 @@
 // What a file of descriptions says, once it has been read.
-import ./values { Value, Values }
+import ./values { Allowed, Value, Values }
 
 pub type Kind = part | choice(states: List<Text>) | count | measure(unit: Text)
 
@@ -56,7 +56,7 @@ pub type Measurement = Decimal(6)
 // part.
 pub data Species {
   name: Text,
-  values: List<Values>,
+  values: List<Allowed>,
   is_stated: List<Bool>,  // Whether a description gives those values, feature by feature.
 }
 
@@ -65,6 +65,7 @@ pub data Flora { features: Features, species: List<Species> }
 // Says whether a feature is on a part, or on something that's on it.
 pub spec fn is_on(features: [Feature], at: Int, outer: Int) -> Bool {
   decreases max(at, 0)
+  claim if result { 0 <= outer < at < features.size }
 
   feature = features.get(at) else return false
   feature.part is some(part) and part < at and (part == outer or is_on(features, part, outer))
@@ -72,6 +73,7 @@ pub spec fn is_on(features: [Feature], at: Int, outer: Int) -> Bool {
 
 // Returns the part that a feature is on, then the part which that is on, and so on.
 pub fn parts_of(features: Features, at: Size) -> List<Size> {
+  claim terminates
   claim every part: Size { result.has(part) == is_on(features, at, part) }
 
   var parts = List<Size>(), inner = at
@@ -92,6 +94,7 @@ pub type Edition = main | flowerless
 
 // Whether a species has flowers can't be asked either, since a flowerless specimen doesn't show it.
 pub fn Edition.may_ask(self, features: Features, at: Size) -> Bool {
+  decreases at
   claim result == (self == :main or not needs_flowers(features, at))
 
   if self is :main { return true }

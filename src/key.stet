@@ -1,5 +1,7 @@
 // Builds a key, as a tree of paired choices.
-import ./candidates { Candidate, Contrast, is_decisive, is_possible }
+import ./candidates {
+  Candidate, Contrast, breadth, is_decisive, is_divided, is_possible, rules_something_out,
+}
 import ./chooser { Question }
 import ./flora { Edition, Feature, Features, Flora, present }
 import ./leftovers
@@ -48,6 +50,7 @@ spec fn can_use_all(edition: Edition, specimen: Specimen) -> Bool {
 }
 
 pub fn build(plants: Flora, edition: Edition) -> Key {
+  claim terminates
   claim every specimen: Specimen {
     every at, species in plants.species {
       if is_for(edition, specimen) and fits(plants.features, specimen, species.values) {
@@ -73,6 +76,7 @@ pub fn build(plants: Flora, edition: Edition) -> Key {
 }
 
 fn grow(features: Features, edition: Edition, take group: List<Candidate>) -> Key {
+  decreases breadth(group, features.size)
   claim every specimen: Specimen {
     every species: Size {
       if is_for(edition, specimen) and is_possible(features, old group, specimen, species) {
@@ -87,10 +91,8 @@ fn grow(features: Features, edition: Edition, take group: List<Candidate>) -> Ke
     }
   }
 
-  wanted = chooser.choose(features, edition, group)
-    else leftovers.question(features, edition, group)
-    else return :ending(group.map(each => each.species))
-  question = askable(features, group, wanted)
+  question =
+    next_question(features, edition, group) else return :ending(group.map(each => each.species))
   first = branch(features, group, question.feature, question.first)
   second = branch(features, group, question.feature, values.outside(question.first))
 
@@ -102,6 +104,20 @@ fn grow(features: Features, edition: Edition, take group: List<Candidate>) -> Ke
     Lead { values: first.values, next: grow(features, edition, take first.group) },
     Lead { values: second.values, next: grow(features, edition, take second.group) },
   )
+}
+
+// A question that ruled nothing out would be asked again and again, so the chooser's is checked.
+fn next_question(features: Features, edition: Edition, group: [Candidate]) -> Question? {
+  claim if result is some(question) {
+    question.feature < features.size and is_divided(group, question.feature, question.first)
+  }
+
+  if chooser.choose(features, edition, group) is some(wanted) {
+    question = askable(features, group, wanted)
+    if candidates.divides(group, question.feature, question.first) { return question }
+  }
+
+  askable(features, group, try leftovers.question(features, edition, group))
 }
 
 // If the question's part may be missing, this asks whether it's there instead.
@@ -140,7 +156,17 @@ fn branch(features: Features, group: [Candidate], at: Size, offered: [Range]) ->
     }
   }
 
+  claim if rules_something_out(group, at, offered) {
+    breadth(result.group, features.size) < breadth(group, features.size)
+  }
+
   left = candidates.narrowed(group, at, offered)
+  prove if at < features.size and rules_something_out(group, at, offered) {
+    breadth(left, features.size) < breadth(group, features.size)
+  } by {
+    candidates.breadth_falls(group, at, offered, left, features.size)
+  }
+
   prove every contrast: Contrast {
     if is_decisive(features, group, contrast)
         and shows(features, contrast.specimen, at)

@@ -1,10 +1,10 @@
 // Decides whether candidates may be listed together. The chooser looks for good questions, and this
 // finds any that are still needed once it has none to offer.
-import ./candidates { Candidate }
+import ./candidates { Candidate, allows, is_divided }
 import ./chooser { Question }
 import ./flora { Edition, Feature, Features, needs_flowers }
 import ./specimens { Specimen, can_have, tells_apart }
-import ./values { Values }
+import ./values { Allowed, Value, Values, holds, share_a_value }
 
 // Says whether a feature tells no two candidates apart, whatever the specimen.
 pub spec fn is_settled(features: [Feature], group: [Candidate], at: Int) -> Bool {
@@ -20,7 +20,10 @@ pub spec fn is_settled(features: [Feature], group: [Candidate], at: Int) -> Bool
 // Returns a question that can rule out a candidate, about the easiest feature that has one.
 pub fn question(features: Features, edition: Edition, group: [Candidate]) -> Question? {
   claim if result is some(found) {
-    edition == :main or not needs_flowers(features, found.feature)
+    (edition == :main or not needs_flowers(features, found.feature))
+      and found.feature < features.size
+      and is_divided(group, found.feature, found.first)
+      and any candidate in group { can_have(features, candidate.values, found.feature) }
   }
 
   claim if result is none and group.size >= 2 {
@@ -42,7 +45,7 @@ pub fn question(features: Features, edition: Edition, group: [Candidate]) -> Que
 }
 
 // What a candidate says of one feature.
-data Entry { values: Values, is_stated: Bool }
+data Entry { values: Allowed, is_stated: Bool }
 
 fn Entry.of(candidate: Candidate, at: Size) -> Entry {
   Entry { values: candidate.values[at], is_stated: candidate.is_stated[at] }
@@ -50,6 +53,18 @@ fn Entry.of(candidate: Candidate, at: Size) -> Entry {
 
 // To follow up every partial overlap between numbers would make a key hundreds of times longer.
 fn Entry.rules_out(self, other: Entry, has_states: Bool) -> Bool {
+  claim if result {
+    any value: Value { holds(@values, value) and not holds(other.values, value) }
+  }
+
+  claim if not result { share_a_value(@values, other.values) }
+  claim if not result and has_states and @is_stated {
+    every value: Value {
+      if holds(@values, value) { holds(other.values, value) }
+    }
+  }
+
+  prove holds(@values, @values[0].low)
   if not values.overlap(@values, other.values) { return true }
   has_states and @is_stated and values.overlap(@values, values.outside(other.values))
 }
@@ -57,10 +72,23 @@ fn Entry.rules_out(self, other: Entry, has_states: Bool) -> Bool {
 // Returns a lead that's true of one candidate's values, or some of them, and of none of another's.
 fn ruling_lead(features: Features, group: [Candidate], at: Size) -> Values? {
   claim if result is none { is_settled(features, group, at) }
+  claim if result is some(lead) {
+    is_divided(group, at, lead)
+      and any candidate in group { can_have(features, candidate.values, at) }
+  }
 
   entries = distinct_entries(features, group, at)
   has_states = features[at].has_states()
   other = try entries.first_where(other => entries.any(one => one.rules_out(other, has_states)))
+  prove holds(other.values, other.values[0].low)
+  prove allows(group, at, other.values[0].low)
+  prove every one in entries {
+    every value: Value {
+      if holds(one.values, value) { allows(group, at, value) }
+    }
+  }
+
+  prove any value: Value { allows(group, at, value) and not holds(other.values, value) }
   values.outside(other.values)
 }
 
@@ -71,6 +99,14 @@ fn distinct_entries(features: Features, group: [Candidate], at: Size) -> List<En
       at < candidate.values.size
         and at < candidate.is_stated.size
         and result.has(Entry.of(candidate, at))
+    }
+  }
+
+  claim every entry in result {
+    any candidate in group {
+      can_have(features, candidate.values, at)
+        and at < candidate.values.size
+        and entry.values == candidate.values[at]
     }
   }
 

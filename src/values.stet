@@ -11,6 +11,9 @@ pub data Range { low: Value, high: Value } where low <= high
 
 pub type Values = List<Range>
 
+// What a species may show for one feature. There's always something.
+pub type Allowed = Values where it.size > 0
+
 pub spec fn holds(values: [Range], value: Int) -> Bool {
   any range in values { range.low <= value <= range.high }
 }

@@ -54,3 +54,58 @@ proof fn can_still_have(
 
   specimens.has_its_parts(features, specimen, feature, at)
 }
+
+pub proof fn breadth_falls(
+  group: [Candidate],
+  at: Size,
+  lead: [Range],
+  left: [Candidate],
+  feature_count: Size,
+) {
+  require every narrow in left {
+    any wide in group { is_narrowed(narrow, wide, at, lead) }
+  }
+
+  require at < feature_count and rules_something_out(group, at, lead)
+  claim breadth(left, feature_count) < breadth(group, feature_count)
+
+  prove every feature in 0..feature_count {
+    feature_breadth(left, feature) <= feature_breadth(group, feature)
+  } by {
+    sum_le(
+      range_list(0, values.unlimited + 1),
+      value => if allows(left, feature, value) { 1 } else { 0 },
+      value => if allows(group, feature, value) { 1 } else { 0 },
+    )
+  }
+
+  prove every lost: Value {
+    if allows(group, at, lost) and not holds(lead, lost) {
+      feature_breadth(left, at) < feature_breadth(group, at)
+    }
+  } by {
+    sum_less(
+      range_list(0, values.unlimited + 1),
+      lost,
+      value => if allows(left, at, value) { 1 } else { 0 },
+      value => if allows(group, at, value) { 1 } else { 0 },
+    )
+  }
+
+  sum_less(
+    range_list(0, feature_count),
+    at,
+    feature => feature_breadth(left, feature),
+    feature => feature_breadth(group, feature),
+  )
+}
+
+proof fn sum_less(xs: [Int], at: Int, f: fn(Int) -> Int, g: fn(Int) -> Int) {
+  require every x in xs { f(x) <= g(x) }
+  require 0 <= at < xs.size and f(xs[at]) < g(xs[at])
+  claim xs.sum(f) < xs.sum(g)
+
+  sum_without(xs, at, f)
+  sum_without(xs, at, g)
+  sum_le(xs.without(at), f, g)
+}
