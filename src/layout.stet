@@ -6,6 +6,7 @@ import unicode
 import unicode/wrapping
 import ./flora { Flora }
 import ./key { Key, Lead }
+import ./phrases
 import ./wording
 
 // The columns for a lead's words, and for those with the dots that follow them.
@@ -43,7 +44,10 @@ fn add_couplets(edit rows: List<Row>, plants: Flora, tree: Key, from: Int?) -> D
       number = at / 2 + 1
       origin = if from is some(earlier) { " ({earlier})" } else { "" }
       for (label, lead) in [("{number}a{origin}.", first.values), ("{number}b.", second.values)] {
-        text = wording.lead_text(plants.features[feature], lead)
+        text = wording.lead_text(
+          plants.features[feature],
+          phrases.for_lead(plants.features[feature].kind, lead),
+        )
         rows.push(Row { label, text, destination: :names([]) })
       }
 

@@ -1,19 +1,10 @@
 // Puts a lead into words, such as "Petal length: less than 6 mm".
 import unicode
 import ./flora { Feature, Measurement }
-import ./values { Range, Value, unlimited }
+import ./phrases { Limit, Phrase }
 
-pub fn lead_text(feature: Feature, allowed: [Range]) -> Text {
-  ranges = values.merged(allowed)
-  choices = match feature.kind {
-    :part | :choice(_) => {
-      states = feature.states()
-      ranges.flat_map(range => copy states[range.low..range.high + 1])
-    }
-    :count => ranges.map(count_text)
-    :measure(unit) => ranges.map(range => measure_text(range, unit))
-  }
-
+pub fn lead_text(feature: Feature, lead: [Phrase]) -> Text {
+  choices = lead.map(phrase => phrase_text(feature, phrase))
   colon = if feature.kind is :part { "" } else { ":" }
   "{capitalized(feature.name)}{colon} {list_text(choices)}"
 }
@@ -33,32 +24,20 @@ fn list_text(items: [Text]) -> Text {
   "{others.join(", ")}{comma} or {last}"
 }
 
-fn count_text(range: Range) -> Text {
-  if range.high == unlimited { return "{range.low} or more" }
-  if range.low == range.high { "{range.low}" } else { "{range.low} to {range.high}" }
+fn phrase_text(feature: Feature, phrase: Phrase) -> Text {
+  match phrase {
+    :state(at) => feature.states()[at]
+    :just(count) => "{count}"
+    :from_to(low, high) => "{low} to {high}"
+    :or_more(low) => "{low} or more"
+    :within(limits) => {
+      :measure(unit) = feature.kind else panic("only a measurement has limits")
+      limits.map(limit => limit_text(limit, unit)).join(" and ")
+    }
+  }
 }
 
-// Two leads meet between one millionth and the next. Both name the rounder of those, and one of
-// them leaves it out, so that no real measurement falls between the leads.
-fn measure_text(range: Range, unit: Str) -> Text {
-  if range.low == range.high and range.low % 10 == 0 { return "exactly {amount(range.low, unit)}" }
-
-  var ends = List<Text>()
-  if range.low % 10 == 1 {
-    ends.push("more than {amount(range.low - 1, unit)}")
-  } else if range.low > 0 {
-    ends.push("at least {amount(range.low, unit)}")
-  }
-
-  if range.high % 10 != 0 {
-    ends.push("less than {amount(range.high + 1, unit)}")
-  } else if range.high < unlimited {
-    ends.push("at most {amount(range.high, unit)}")
-  }
-
-  ends.join(" and ")
-}
-
-fn amount(value: Value, unit: Str) -> Text {
-  "{Measurement.units(value).text().without_trailing_zeros()} {unit}"
+fn limit_text(limit: Limit, unit: Str) -> Text {
+  amount = Measurement.units(limit.amount).text().without_trailing_zeros()
+  "{limit.comparison.words} {amount} {unit}"
 }

@@ -1,8 +1,8 @@
 import ./flora { Kind }
-import ./values { between, only }
+import ./values { Range, between, only, unlimited }
 
 fn worded(kind: Kind, allowed: [Range]) -> Text {
-  lead_text(Feature { name: "épi", kind, part: none }, allowed)
+  lead_text(Feature { name: "épi", kind, part: none }, phrases.for_lead(kind, allowed))
 }
 
 test "states are listed in the order of their declaration" {
@@ -26,4 +26,12 @@ test "a measurement's lead says whether it includes each end" {
   expect worded(mm, between(1, 2_000_000)) == "Épi: more than 0 mm and at most 2 mm"
   expect worded(mm, only(4)) == "Épi: at least 0.000004 mm and less than 0.000005 mm"
   expect worded(mm, only(0)) == "Épi: exactly 0 mm"
+}
+
+test "a measurement is printed as the number that it is" (whole: u32, millionths: u32) {
+  fraction = Int(millionths) % 1_000_000
+  var expected = "{whole}.{fraction.zero_pad(6)}"
+  while expected.ends_with("0") { _ = expected.pop() }
+  limit = Limit { comparison: :at_most, amount: Int(whole) * 1_000_000 + fraction }
+  expect limit_text(limit, "mm") == "at most {expected.trim_suffix(".")} mm"
 }
