@@ -9,10 +9,14 @@ table heading(edition: Edition) -> Str {
 }
 
 pub fn one_key(plants: Flora, edition: Edition) -> Text {
+  claim terminates
+
   section(edition, couplets(plants, edition))
 }
 
 pub fn both_keys(plants: Flora) -> Text {
+  claim terminates
+
   complete = couplets(plants, :main)
   var flowerless = couplets(plants, :flowerless)
   if flowerless == complete {

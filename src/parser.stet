@@ -25,6 +25,8 @@ type Parser {
 }
 
 pub fn parse(input: [u8]) -> Flora {
+  claim terminates
+
   var parser = Parser {}, problems = List<Problem>(), number = 0
   for line in (input.strip_prefix(byte_order_mark) else input).split('\n') {
     number += 1
