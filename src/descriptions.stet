@@ -1,6 +1,7 @@
 // Works out all that's known of a species, from its own description and its genus's.
-import ./flora { Features, Species, absent, present }
-import ./values { Values }
+import ./flora { Feature, Features, Species, absent, is_on, present }
+import ./specimens { Specimen, fits, shows }
+import ./values { Values, holds }
 
 // `values` is none if the feature is said to be unknown.
 pub data Statement { line: Int, values: Values? }
@@ -17,23 +18,79 @@ pub fn inherit(genus: Description, own: Description) -> Description {
   description
 }
 
+// Says whether a statement about a feature could only be true of a plant that has this part.
+pub spec fn implies(features: [Feature], at: Size, statement: Statement, part: Size) -> Bool {
+  statement.values is some(stated)
+    and is_on(features, at, part)
+    and not (features[at].kind is :part and holds(stated, absent))
+}
+
+// Says whether the specimen shows everything that's described, just as it's described.
+spec fn is_typical(features: [Feature], description: Description, specimen: Specimen) -> Bool {
+  specimen.values.size == features.size
+    and (every at, feature in features { holds(feature.all_values(), specimen.values[at]) })
+    and every at, statement in description {
+      if statement.values is some(stated) {
+        shows(features, specimen, at) and holds(stated, specimen.values[at])
+      }
+    }
+}
+
 // A feature that nobody mentions can have any value. But to describe what's on a part is to say
 // that the part is there, unless another statement is about the part itself.
 pub fn resolve(features: Features, name: Str, description: Description) -> Species {
-  var species = Species {
+  claim result.name == name
+  claim result.values.size == features.size and result.is_stated.size == features.size
+  claim every at, feature in features {
+    given = description.get(at)?.values
+    is_implied = not description.has(at)
+      and any inner, statement in description { implies(features, inner, statement, at) }
+
+    result.is_stated[at] == (given is not none)
+      and result.values[at]
+        == if is_implied { values.only(present) } else { given else feature.all_values() }
+  }
+
+  // What's filled in never excludes a specimen that has all that was written.
+  claim every specimen: Specimen {
+    if is_typical(features, description, specimen) { fits(features, specimen, result.values) }
+  }
+
+  implied = all_implied_parts(features, description)
+  prove every specimen: Specimen {
+    every at, _ in description {
+      every part: Size {
+        if shows(features, specimen, at) and is_on(features, at, part) {
+          specimen.values[part] == present
+        }
+      }
+    }
+  } by {
+    specimens.has_its_parts(features, specimen, at, part)
+  }
+
+  Species {
     name,
-    values: features.map(feature => feature.all_values()),
+    values: List.filled_by(features.size, at => {
+      if implied.has(at) and not description.has(at) { return values.only(present) }
+      description.get(at)?.values else features[at].all_values()
+    }),
     is_stated: List.filled_by(features.size, at => description.get(at)?.values is not none),
   }
+}
 
-  for at, statement in description {
-    if statement.values is some(stated) { species.values[at] = stated }
-    for part in implied_parts(features, at, statement) {
-      if not description.has(part) { species.values[part] = values.only(present) }
-    }
+fn all_implied_parts(features: Features, description: Description) -> Set<Size> {
+  claim every part: Size {
+    result.has(part) == any at, statement in description { implies(features, at, statement, part) }
   }
 
-  species
+  var parts = Set<Size>()
+  for at, statement in description { parts.extend(implied_parts(features, at, statement)) }
+  parts
+}
+
+pub spec fn is_called_absent(description: Description, part: Size) -> Bool {
+  description.get(part)?.values is some([only]) and only.low == absent and only.high == absent
 }
 
 // Returns a part that the statement describes although the description says that it's absent.
@@ -43,12 +100,24 @@ pub fn missing_part(
   at: Size,
   statement: Statement,
 ) -> Size? {
+  claim if result is some(part) {
+    implies(features, at, statement, part) and is_called_absent(description, part)
+  }
+
+  claim every part: Size {
+    if implies(features, at, statement, part) and is_called_absent(description, part) {
+      result is not none
+    }
+  }
+
   implied_parts(features, at, statement)
     .first_where(part => description.get(part)?.values == values.only(absent))
 }
 
 // "Petals: absent" is also true of a fern, so it doesn't imply flowers.
 fn implied_parts(features: Features, at: Size, statement: Statement) -> List<Size> {
+  claim every part: Size { result.has(part) == implies(features, at, statement, part) }
+
   stated = statement.values else return []
   if features[at].kind is :part and values.includes(stated, absent) { return [] }
   flora.parts_of(features, at)

@@ -1,7 +1,8 @@
 // What a file of descriptions says, once it has been read.
 import ./values { Allowed, Value, Values }
 
-pub type Kind = part | choice(states: List<Text>) | count | measure(unit: Text)
+pub type States = List<Text> where it.size > 0
+pub type Kind = part | choice(states: States) | count | measure(unit: Text)
 
 // A part is a feature too, whose states are these two.
 pub const present: Value = 0
@@ -42,6 +43,11 @@ pub fn Feature.has_states(self) -> Bool { @kind is :part | :choice(_) }
 
 // Returns every value that a specimen could show.
 pub fn Feature.all_values(self) -> Values {
+  claim never panics
+  claim every value: Value {
+    values.holds(result, value) == (not @has_states() or value < @states().size)
+  }
+
   match @kind {
     :part => values.between(present, absent)
     :choice(states) => values.between(0, states.size - 1)
