@@ -27,8 +27,18 @@ type Parser {
 pub fn parse(input: [u8]) -> Flora {
   claim terminates
 
+  // No mistake is passed over, and a refusal always says why.
+  claim if succeeds { Parser.read_line never failed _ }
+  claim if succeeds {
+    last Parser.contradictions returned found and found.is_empty()
+  }
+
+  claim if fails Invalid { problems } { not problems.is_empty() }
+
   var parser = Parser {}, problems = List<Problem>(), number = 0
   for line in (input.strip_prefix(byte_order_mark) else input).split('\n') {
+    invariant if problems.is_empty() { Parser.read_line never failed _ }
+
     number += 1
     parser.read_line(number, line) catch mistake {
       problems.push(Problem { line: number, message: mistake.message })

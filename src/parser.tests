@@ -83,3 +83,31 @@ test "input that isn't a list of species is refused" {
   expect problems_in([0xff]) == ["1: the line isn't UTF-8"]
   expect problems_in("genus A\u{1b}") == ["1: the line has a control character"]
 }
+
+const meadow: Str = embed "../examples/meadow.flora"
+
+test "a bad line anywhere in a file is refused, by its number" {
+  bad = each(
+    "  scent",
+    "  smell: sweet",
+    "  height: 9-3",
+    "  habit: tall",
+    "Genus Rosa",
+    "species Rosa a",
+  )
+  lines = meadow.lines()
+  for at in 0..=lines.size {
+    problems = problems_in((lines[..at] + [bad] + lines[at..]).join("\n"))
+    expect problems.size == 1 and problems[0].starts_with("{at + 1}: ")
+  }
+}
+
+test "a part that's absent can't have anything described on it, at any depth" {
+  expect problem_in("genus A\n number: 5\n flowers: absent\nspecies A b")
+    == "6: 'number' is described, but line 7 says 'flowers: absent'"
+  expect problem_in("genus A\nspecies A b\n flowers: absent\n petals: present\n colour: red")
+    == "8: 'petals' is described, but line 7 says 'flowers: absent'\n"
+      + "9: 'colour' is described, but line 7 says 'flowers: absent'"
+  expect problem_in("genus A\nspecies A b\n flowers: absent\n petals: absent\n colour: unknown")
+    == ""
+}

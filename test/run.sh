@@ -30,6 +30,11 @@ END
 expect_exit 0 "$PROGRAM" violets
 expect_text out '1b. Petal colour: yellow ....................... Viola lutea'
 
+if [ -w /dev/full ]; then
+  expect_exit 3 sh -c '"$PROGRAM" violets > /dev/full'
+  expect_text err 'the output is incomplete'
+fi
+
 echo '  scent: sweet' >> violets
 expect_exit 1 "$PROGRAM" violets
 expect_text err "violets:8: 'scent' isn't declared above"
