@@ -174,7 +174,6 @@ pub fn Candidate.may_lack(self, part: Size) -> Bool {
   require part < @values.size
   claim result == any value: Value { holds(@values[part], value) and value != present }
 
-  prove every range in @values[part] { holds(@values[part], range.high) }
   @values[part].any(range => range.high > present)
 }
 

@@ -34,14 +34,18 @@ pub fn question(features: Features, edition: Edition, group: [Candidate]) -> Que
 
   if group.size < 2 { return none }
 
-  for ease in flora.Ease.all {
-    for at, feature in features {
-      if feature.ease != ease or not edition.may_ask(features, at) { continue }
-      if ruling_lead(features, group, at) is some(first) { return Question { feature: at, first } }
+  var best: Question? = none
+  for at, feature in features {
+    if best is some(found) and features[found.feature].ease.effort <= feature.ease.effort {
+      continue
+    }
+
+    if edition.may_ask(features, at) and ruling_lead(features, group, at) is some(first) {
+      best = Question { feature: at, first }
     }
   }
 
-  none
+  best
 }
 
 // What a candidate says of one feature.
@@ -64,7 +68,6 @@ fn Entry.rules_out(self, other: Entry, has_states: Bool) -> Bool {
     }
   }
 
-  prove holds(@values, @values[0].low)
   if not values.overlap(@values, other.values) { return true }
   has_states and @is_stated and values.overlap(@values, values.outside(other.values))
 }
@@ -81,14 +84,12 @@ fn ruling_lead(features: Features, group: [Candidate], at: Size) -> Values? {
   has_states = features[at].has_states()
   other = try entries.first_where(other => entries.any(one => one.rules_out(other, has_states)))
   prove holds(other.values, other.values[0].low)
-  prove allows(group, at, other.values[0].low)
   prove every one in entries {
     every value: Value {
       if holds(one.values, value) { allows(group, at, value) }
     }
   }
 
-  prove any value: Value { allows(group, at, value) and not holds(other.values, value) }
   values.outside(other.values)
 }
 

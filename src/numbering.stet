@@ -109,7 +109,11 @@ fn add_couplets(
       spec with_second = couplets
       couplets[number - 1].first.next = after_first
       couplets[number - 1].second.next = after_second
+
+      // Adding the second branch didn't disturb the first.
       proof still_stands(with_first, couplets, number, couplets[number - 1].first.next, first.next)
+
+      // Only this couplet has changed since the second was added.
       proof still_stands(
         with_second,
         couplets,

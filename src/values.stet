@@ -39,14 +39,6 @@ pub fn includes(values: [Range], value: Value) -> Bool {
 pub fn overlap(a: [Range], b: [Range]) -> Bool {
   claim result == share_a_value(a, b)
 
-  prove every x in a {
-    every y in b {
-      if x.low <= y.high and y.low <= x.high {
-        holds(a, max(x.low, y.low)) and holds(b, max(x.low, y.low))
-      }
-    }
-  }
-
   a.any(x => b.any(y => x.low <= y.high and y.low <= x.high))
 }
 

@@ -29,11 +29,10 @@ pub proof fn stays_decisive(
     a = group.first_where(wide => is_narrowed(one, wide, at, lead)) else never
     b = group.first_where(wide => is_narrowed(other, wide, at, lead)) else never
     prove tells_apart(features, specimen, feature, a.values, a.is_stated, b.values)
+
+    // The specimen has the feature's parts, so a lead that's true of it takes them from neither.
     can_still_have(features, one, a, at, lead, specimen, feature)
     can_still_have(features, other, b, at, lead, specimen, feature)
-    prove if share_a_value(one.values[feature], other.values[feature]) {
-      share_a_value(a.values[feature], b.values[feature])
-    }
   }
 }
 
@@ -51,10 +50,9 @@ proof fn can_still_have(
     shows(features, specimen, at),
     holds(lead, specimen.values[at])
   claim can_have(features, narrow.values, feature)
-
-  specimens.has_its_parts(features, specimen, feature, at)
 }
 
+// A lead adds no value to any feature, and takes at least one from its own.
 pub proof fn breadth_falls(
   group: [Candidate],
   at: Size,
@@ -68,16 +66,6 @@ pub proof fn breadth_falls(
 
   require at < feature_count and rules_something_out(group, at, lead)
   claim breadth(left, feature_count) < breadth(group, feature_count)
-
-  prove every feature in 0..feature_count {
-    feature_breadth(left, feature) <= feature_breadth(group, feature)
-  } by {
-    sum_le(
-      range_list(0, values.unlimited + 1),
-      value => if allows(left, feature, value) { 1 } else { 0 },
-      value => if allows(group, feature, value) { 1 } else { 0 },
-    )
-  }
 
   prove every lost: Value {
     if allows(group, at, lost) and not holds(lead, lost) {
@@ -104,8 +92,4 @@ proof fn sum_less(xs: [Int], at: Int, f: fn(Int) -> Int, g: fn(Int) -> Int) {
   require every x in xs { f(x) <= g(x) }
   require 0 <= at < xs.size and f(xs[at]) < g(xs[at])
   claim xs.sum(f) < xs.sum(g)
-
-  sum_without(xs, at, f)
-  sum_without(xs, at, g)
-  sum_le(xs.without(at), f, g)
 }
