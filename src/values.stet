@@ -28,7 +28,11 @@ pub fn between(low: Value, high: Value) -> Values {
   [Range { low, high }]
 }
 
-pub fn only(value: Value) -> Values { between(value, value) }
+pub fn only(value: Value) -> Values {
+  claim every other: Value { holds(result, other) == (other == value) }
+
+  between(value, value)
+}
 
 pub fn includes(values: [Range], value: Value) -> Bool {
   claim result == holds(values, value)
