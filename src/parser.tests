@@ -111,3 +111,8 @@ test "a part that's absent can't have anything described on it, at any depth" {
   expect problem_in("genus A\nspecies A b\n flowers: absent\n petals: absent\n colour: unknown")
     == ""
 }
+
+test "a part that's sometimes present can't be on one that's absent" {
+  expect problem_in("genus A\n flowers: absent\nspecies A b\n petals: present or absent")
+    == "8: 'petals' is described, but line 6 says 'flowers: absent'"
+}
