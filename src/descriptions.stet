@@ -93,6 +93,20 @@ pub spec fn is_called_absent(description: Description, part: Size) -> Bool {
   description.get(part)?.values is some([only]) and only.low == absent and only.high == absent
 }
 
+// Says whether the specimen has the part or the feature that a statement is about, as it's
+// described.
+spec fn has_described(
+  features: [Feature],
+  specimen: Specimen,
+  at: Size,
+  statement: Statement,
+) -> Bool {
+  shows(features, specimen, at)
+    and statement.values is some(stated)
+    and holds(stated, specimen.values[at])
+    and (features[at].kind is not :part or specimen.values[at] == present)
+}
+
 // Returns a part that the statement describes although the description says that it's absent.
 pub fn missing_part(
   features: Features,
@@ -107,6 +121,16 @@ pub fn missing_part(
   claim every part: Size {
     if implies(features, at, statement, part) and is_called_absent(description, part) {
       result is not none
+    }
+  }
+
+  // If it finds none, a specimen that has what the statement describes isn't ruled out for having
+  // the parts that that's on.
+  claim every specimen: Specimen {
+    every part: Size {
+      if result is none and has_described(features, specimen, at, statement) {
+        not (is_on(features, at, part) and is_called_absent(description, part))
+      }
     }
   }
 
