@@ -42,7 +42,8 @@
 - In the main key, "Flowers absent" means that the species has none. The other key never asks it.
 - A line that allows a part to be absent, such as `petals: absent`, doesn't imply the part that it's on.
 - It's a mistake to describe something on a part that the same description, or its genus, calls
-  absent. A species may still lack a part that its genus describes.
+  absent. That includes a part that's `present or absent`. A species may still lack a part that its
+  genus describes.
 - Units aren't converted, and any but the declared one is a mistake. Numbers can't be negative.
 - Every bad indented line is reported, but reading stops at a bad declaration or heading.
 - Names that share an ending are sorted.

@@ -89,6 +89,13 @@ fn all_implied_parts(features: Features, description: Description) -> Set<Size> 
   parts
 }
 
+// Says whether a statement describes something on this part, even if that's only sometimes there.
+spec fn describes(features: [Feature], at: Size, statement: Statement, part: Size) -> Bool {
+  statement.values is some(stated)
+    and is_on(features, at, part)
+    and (features[at].kind is not :part or holds(stated, present))
+}
+
 pub spec fn is_called_absent(description: Description, part: Size) -> Bool {
   description.get(part)?.values is some([only]) and only.low == absent and only.high == absent
 }
@@ -115,11 +122,11 @@ pub fn missing_part(
   statement: Statement,
 ) -> Size? {
   claim if result is some(part) {
-    implies(features, at, statement, part) and is_called_absent(description, part)
+    describes(features, at, statement, part) and is_called_absent(description, part)
   }
 
   claim every part: Size {
-    if implies(features, at, statement, part) and is_called_absent(description, part) {
+    if describes(features, at, statement, part) and is_called_absent(description, part) {
       result is not none
     }
   }
@@ -134,7 +141,9 @@ pub fn missing_part(
     }
   }
 
-  implied_parts(features, at, statement)
+  stated = try statement.values
+  if features[at].kind is :part and not values.includes(stated, present) { return none }
+  flora.parts_of(features, at)
     .first_where(part => description.get(part)?.values == values.only(absent))
 }
 
