@@ -116,3 +116,9 @@ test "a part that's sometimes present can't be on one that's absent" {
   expect problem_in("genus A\n flowers: absent\nspecies A b\n petals: present or absent")
     == "8: 'petals' is described, but line 6 says 'flowers: absent'"
 }
+
+test "a line that follows a lone CR isn't lost in a comment or a name" {
+  heading = each("species A b  # rare", "species A b")
+  expect problem_in("genus A\n colour: red\n{heading}\r colour: white")
+    == "7: the line has a line break other than LF or CR LF"
+}
