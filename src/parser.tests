@@ -122,3 +122,18 @@ test "a line that follows a lone CR isn't lost in a comment or a name" {
   expect problem_in("genus A\n colour: red\n{heading}\r colour: white")
     == "7: the line has a line break other than LF or CR LF"
 }
+
+test "whatever breaks a line, the file is either read the same or refused at that line" {
+  line_break = each("\r\n", "\r", "\u{b}", "\u{c}", "\u{85}", "\u{2028}", "\u{2029}")
+  lines = meadow.lines()
+  expected = parse(meadow)
+  for at in 1..lines.size {
+    text = lines[..at].join("\n") + line_break + lines[at..].join("\n")
+    problems = problems_in(text)
+    if problems.is_empty() {
+      expect parse(text) == expected
+    } else {
+      expect line_break != "\r\n" and problems[0].starts_with("{at}: ")
+    }
+  }
+}
