@@ -45,5 +45,6 @@
   absent. That includes a part that's `present or absent`. A species may still lack a part that its
   genus describes.
 - Units aren't converted, and any but the declared one is a mistake. Numbers can't be negative.
+- A line ends with LF or CR LF. Any other line break between its words is a mistake, even in a comment.
 - Every bad indented line is reported, but reading stops at a bad declaration or heading.
 - Names that share an ending are sorted.

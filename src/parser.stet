@@ -61,8 +61,17 @@ pub fn parse(input: [u8]) -> Flora {
 
 fn is_indented(line: [u8]) -> Bool { line.starts_with(" ") or line.starts_with("\t") }
 
+// An editor may show a new line after one of these, but it would be read as more of the same one.
+fn is_line_break(c: Char) -> Bool {
+  c is '\r' | '\u{b}' | '\u{c}' | '\u{85}' | '\u{2028}' | '\u{2029}'
+}
+
 fn Parser.read_line(edit self, number: Int, line: [u8]) {
   whole = line.utf8() else fail Mistake { message: "the line isn't UTF-8" }
+  if unicode.trim(whole).chars.any(is_line_break) {
+    fail Mistake { message: "the line has a line break other than LF or CR LF" }
+  }
+
   text = syntax.tidy(whole.cut('#').0)
   if text.is_empty() { return }
   if text.chars.any(c => c.is_unsafe_to_print()) {
