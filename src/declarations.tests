@@ -62,3 +62,9 @@ test "flowers are floral, and so is whatever is marked as such" {
   expect glossary.features.map(feature => feature.is_floral) == [true, true, false]
   expect glossary.features[1].ease == :easy
 }
+
+test "notes at the end of the line aren't taken for part of a unit or a state" {
+  message = "notes such as 'floral' go before the colon"
+  expect mistake_in(:measure, "spur length on plant: mm (floral)") == message
+  expect mistake_in(:feature, "scent on plant: sweet, faint, foul (floral)") == message
+}
