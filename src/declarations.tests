@@ -68,3 +68,27 @@ test "notes at the end of the line aren't taken for part of a unit or a state" {
   expect mistake_in(:measure, "spur length on plant: mm (floral)") == message
   expect mistake_in(:feature, "scent on plant: sweet, faint, foul (floral)") == message
 }
+
+test "wherever a declaration's notes are put, they either take effect or are refused" {
+  (keyword, text) = each(
+    (Keyword.part, "spur on leaves"),
+    (Keyword.count, "spurs on leaves"),
+    (Keyword.measure, "spur on leaves : mm"),
+    (Keyword.feature, "spur on leaves : straight"),
+  )
+  (notes, ease, is_floral) = each(
+    ("(floral)", Ease.moderate, true),
+    ("(Hard)", Ease.hard, false),
+    ("(easy, floral)", Ease.easy, true),
+  )
+
+  // Notes that are inside a name change it, so it would be refused where it's used.
+  words = text.words().list()
+  for at in 0..=words.size {
+    var glossary = with_leaves()
+    line = (words[..at] + [notes] + words[at..]).join(" ")
+    glossary.declare(keyword, line) catch _ { continue }
+    feature = glossary.features[glossary.find(words[0]) else continue]
+    expect feature.ease == ease and feature.is_floral == is_floral
+  }
+}
