@@ -44,6 +44,8 @@
 - It's a mistake to describe something on a part that the same description, or its genus, calls
   absent. That includes a part that's `present or absent`. A species may still lack a part that its
   genus describes.
+- Notes go before a declaration's colon. A unit or a list of states can't start or end with `(easy)`,
+  `(moderate)`, `(hard)` or `(floral)`, so a state such as `nut (hard)` can't be the last one.
 - Units aren't converted, and any but the declared one is a mistake. Numbers can't be negative.
 - A line ends with LF or CR LF. Any other line break between its words is a mistake, even in a comment.
 - Every bad indented line is reported, but reading stops at a bad declaration or heading.

@@ -79,7 +79,19 @@ fn Glossary.part(self, place: Str) -> Size? {
   at
 }
 
+// Returns a note that's in parentheses at either end of what follows the colon.
+fn misplaced_note(details: Str) -> Text? {
+  leading = if details.starts_with("(") { "{details.cut(')').0})" } else { "" }
+  (split_notes(leading).1 + split_notes(details).1)
+    .map(note => note.lower_ascii())
+    .first_where(note => note == "floral" or Ease.from_name(note) is not none)
+}
+
 fn read_kind(keyword: Keyword, details: Str) -> Kind {
+  if misplaced_note(details) is some(note) {
+    fail Mistake { message: "notes such as '{note}' go before the colon" }
+  }
+
   match keyword {
     :part | :count if not details.is_empty() => {
       fail Mistake { message: "a {keyword.name} takes nothing after a colon" }

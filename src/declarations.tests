@@ -92,3 +92,8 @@ test "wherever a declaration's notes are put, they either take effect or are ref
     expect feature.ease == ease and feature.is_floral == is_floral
   }
 }
+
+test "a unit or a state may have parentheses of its own" {
+  expect mistake_in(:measure, "girth on plant: cm (dried)") == "no mistake"
+  expect mistake_in(:feature, "fruit on plant: nut (hard), berry (soft)") == "no mistake"
+}
