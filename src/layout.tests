@@ -36,3 +36,16 @@ test "a key with no couplets just gives the names" {
   expect key_for("genus X\nspecies X b\nspecies X a")
     == "No choices are needed or possible. The specimen is:\n  X a\n  or X b\n"
 }
+
+test "a state such as 'more or less round' stays in one piece" {
+  descriptions = """
+    feature shape on plant: more or less round, oval, linear
+    genus X
+    species X a
+      shape: more or less round or oval
+    species X b
+      shape: linear
+    """
+
+  expect key_for(descriptions).starts_with("1a. Shape: more or less round, or oval ...")
+}
