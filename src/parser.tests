@@ -137,3 +137,34 @@ test "whatever breaks a line, the file is either read the same or refused at tha
     }
   }
 }
+
+const usual_states = [
+  "round",
+  "more or less round",
+  "more or less flat",
+  "two",
+  "two or more",
+  "three or fewer lobes",
+  "more than half",
+  "less than half",
+  "orange",
+  "pale (when dry)",
+]
+
+type StateIndex = Int where 0 <= it < 10
+
+test "states are read just as they're declared, however a description joins them" (
+  picks: List<(StateIndex, Bool)>,
+  last: StateIndex,
+) {
+  var text = "", expected = values.only(last)
+  for (at, has_comma) in picks {
+    text.add("{usual_states[at]}{if has_comma { ", " } else { " or " }}")
+    expected = values.merged(expected + values.only(at))
+  }
+
+  declaration = "feature shape on plant: {usual_states.join(", ")}"
+  plants = parse("{declaration}\ngenus A\nspecies A b\n shape: {text}{usual_states[last]}")
+  expect plants.features[0].states().join("|") == usual_states.join("|")
+  expect plants.species[0].values[0] == expected
+}
