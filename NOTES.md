@@ -44,6 +44,8 @@
 - It's a mistake to describe something on a part that the same description, or its genus, calls
   absent. That includes a part that's `present or absent`. A species may still lack a part that its
   genus describes.
+- In a declaration, `or` separates states as a comma does, unless the text between two commas has
+  `or more`, `or less` or `or fewer` in it. So `more or less round` and `two or more` are one each.
 - Notes go before a declaration's colon. A unit or a list of states can't start or end with `(easy)`,
   `(moderate)`, `(hard)` or `(floral)`, so a state such as `nut (hard)` can't be the last one.
 - Units aren't converted, and any but the declared one is a mistake. Numbers can't be negative.

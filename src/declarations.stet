@@ -106,8 +106,14 @@ fn read_kind(keyword: Keyword, details: Str) -> Kind {
   }
 }
 
+// "Linear or lobed" is two states, but "two or more" and "more or less round" are one each.
+fn states_in(item: Str) -> List<Text> {
+  is_one = ["more", "less", "fewer"].any(word => "{item} ".contains(" or {word} "))
+  if is_one { [item] } else { syntax.alternatives(item) }
+}
+
 fn read_states(details: Str) -> List<Text> {
-  states = syntax.alternatives(details)
+  states = syntax.comma_items(details).flat_map(states_in)
   var seen = Set<Text>()
   for state in states {
     if state.is_empty() or state.has(',') {

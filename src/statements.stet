@@ -13,18 +13,43 @@ pub fn read_values(feature: Feature, text: Str) -> Values? {
 
   numbers = syntax.alternatives(text.replace(" or more", "+"))
   values.merged(match feature.kind {
-    :part | :choice(_) => syntax.alternatives(text).map(name => read_state(feature, name))
+    :part | :choice(_) => syntax.comma_items(text).flat_map(item => read_states(feature, item))
     :count => numbers.map(range => read_range(range, read_count))
     :measure(unit) => numbers.map(range => read_measured_range(range, unit))
   })
 }
 
-fn read_state(feature: Feature, name: Str) -> Range {
+// Reads states that have "or" between them. A state may have "or" in it too, so the longest one
+// wins. This works from the end, so that "two or more or less round" doesn't start with "two or
+// more".
+fn read_states(feature: Feature, text: Str) -> Values {
   states = feature.states()
-  at = states.find_where(state => syntax.same_name(state, name))
-    else fail Mistake { message: "'{name}' isn't a state of {feature.name}: {states.join(", ")}" }
+  var pieces = syntax.alternatives(text), found = Values()
+  while not pieces.is_empty() {
+    decreases pieces.size
 
-  Range { low: at, high: at }
+    (at, size) = last_state(states, pieces) else fail Mistake {
+      message: "'{pieces[pieces.size - 1]}' isn't a state of {feature.name}: {states.join(", ")}",
+    }
+
+    found.push(Range { low: at, high: at })
+    pieces.truncate(pieces.size - size)
+  }
+
+  found
+}
+
+// Returns the position of the longest state that the pieces end with, and how many it takes.
+fn last_state(states: [Text], pieces: [Text]) -> (Size, Size)? {
+  claim if result is some((_, size)) { 1 <= size <= pieces.size }
+
+  longest = 1 + (states.map(state => state.count(" or ")).max() else 0)
+  for size in reverse 1..=min(longest, pieces.size) {
+    name = pieces.last_items(size).join(" or ")
+    if states.find_where(state => syntax.same_name(state, name)) is some(at) { return (at, size) }
+  }
+
+  none
 }
 
 // The unit may be left out. Any other unit is refused, since nothing is converted.

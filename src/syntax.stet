@@ -9,15 +9,17 @@ pub fn tidy(text: Str) -> Text { unicode.words(text).join(" ") }
 
 pub fn same_name(a: Str, b: Str) -> Bool { unicode.name_key(a) == unicode.name_key(b) }
 
-// Splits tidy text such as "red, pink or white" or "red, pink, or white". A comma only counts if a
-// space follows it, so that "1,500" isn't read as two numbers.
-pub fn alternatives(text: Str) -> List<Text> {
+// Splits tidy text such as "red, pink, or white" at its commas. A comma only counts if a space
+// follows it, so that "1,500" isn't read as two numbers.
+pub fn comma_items(text: Str) -> List<Text> {
   var items = List<Text>()
-  for item in text.replace(", or ", ", ").replace(" or ", ", ").split_text(", ") {
-    items.push(item.trim())
-  }
-
+  for item in text.replace(", or ", ", ").split_text(", ") { items.push(item.trim()) }
   items
+}
+
+// Splits tidy text such as "red, pink or white" at its commas, and at each "or".
+pub fn alternatives(text: Str) -> List<Text> {
+  comma_items(text).flat_map(item => comma_items(item.replace(" or ", ", ")))
 }
 
 expect tidy(" leaf \t shape ") == "leaf shape"
