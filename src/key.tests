@@ -168,3 +168,8 @@ test "a sliver of a range isn't worth a couplet" {
 test "a species isn't singled out by what nobody has described" {
   expect outline_of(["colour: red", "petals: present"]) == "a+b"
 }
+
+test "just a quarter of a measurement's range is worth a couplet" {
+  expect outline_of(["length: 2-6", "length: 3-6"]) == "length(a, a+b)"
+  expect outline_of(["length: 10-50", "length: 10-40"]) == "length(a, a+b)"
+}
