@@ -173,3 +173,20 @@ test "just a quarter of a measurement's range is worth a couplet" {
   expect outline_of(["length: 2-6", "length: 3-6"]) == "length(a, a+b)"
   expect outline_of(["length: 10-50", "length: 10-40"]) == "length(a, a+b)"
 }
+
+test "of two ranges that overlap, each is split off just if a quarter or more is its alone" {
+  // A count's range includes one more number than its length.
+  (feature, extra) = each(("length", 0), ("number", 1))
+  ranges = List.filled_by(81, at => (at / 9, at % 9)).filter(((low, high)) => low <= high)
+  for (a_low, a_high) in ranges {
+    for (b_low, b_high) in ranges {
+      if max(a_low, b_low) > min(a_high, b_high) { continue }
+      shared = min(a_high, b_high) - max(a_low, b_low) + extra
+      outline = outline_of(["{feature}: {a_low}-{a_high}", "{feature}: {b_low}-{b_high}"])
+      for (name, size) in [("a", a_high - a_low + extra), ("b", b_high - b_low + extra)] {
+        alone = size - shared
+        expect outline.contains("({name}, ") == (alone > 0 and 4 * alone >= size)
+      }
+    }
+  }
+}
