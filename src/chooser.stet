@@ -1,12 +1,9 @@
 // Chooses what to ask next. This decides how long a key is and how easy it is to use. Whatever it
 // chooses, the key module sees that no specimen goes astray.
 import ./candidates { Candidate }
-import ./flora { Edition, Features, needs_flowers }
+import ./flora { Edition, Features, Kind, needs_flowers }
 import ./splits { Split }
 import ./values { Values }
-
-// A smaller part of one species' range than this isn't worth a couplet.
-const least_share = 0.25
 
 // The first lead has these values of the feature, and the second lead has the others.
 pub data Question { feature: Size, first: Values }
@@ -53,20 +50,32 @@ fn separate(features: Features, group: [Candidate], at: Size) -> Offer? {
 fn single_out(features: Features, group: [Candidate], at: Size) -> Offer? {
   asked = candidates.with_part(features, group, at)
   sets = asked.map(index => group[index].values[at])
-  var shares = splits.exclusive_shares(sets)
+  own = splits.exclusive_values(sets)
 
   // A species would be a poor guess if it stood out only because nobody had described the feature.
-  for position, index in asked {
-    if not group[index].is_stated[at] { shares[position] = 0.0 }
-  }
+  shares = List.filled_by(asked.size, position => {
+    is_stated = group[asked[position]].is_stated[at]
+    if is_stated { share(features[at].kind, own[position], sets[position]) } else { 0.0 }
+  })
 
-  best = try shares.find_max_by(share => share)
-  is_number = not features[at].has_states()
-  if shares[best] == 0.0 or (is_number and shares[best] < least_share) { return none }
+  best = try shares.find_max_by(each => each)
+  if shares[best] == 0.0 { return none }
 
   score = shares[best] / F64(effort(features, group, at))
   Offer { first: splits.exclusive_lead(sets, best), score }
 }
+
+// Returns the fraction of a species' values that are its own, or 0 if they aren't worth a couplet.
+fn share(kind: Kind, own: Values, whole: Values) -> F64 {
+  (own_count, whole_count) = (splits.value_count(own), splits.value_count(whole))
+  is_enough = kind is :part | :choice(_)
+    or is_a_quarter(own_count, whole_count)
+    or (kind is :measure(_) and is_a_quarter(splits.length(own), splits.length(whole)))
+
+  if is_enough { F64(own_count) / F64(whole_count) } else { 0.0 }
+}
+
+fn is_a_quarter(some_of: Int, whole: Int) -> Bool { some_of > 0 and 4 * some_of >= whole }
 
 // Every species that a split doesn't settle may have to be keyed out twice, which lengthens the
 // key.

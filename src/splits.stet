@@ -107,8 +107,8 @@ fn split_at(tally: Tally, first: [Range]) -> Split {
   split
 }
 
-// Returns, for each set, the fraction of its values that no other set has.
-pub fn exclusive_shares(sets: [Values]) -> List<F64> {
+// Returns, for each set, the values that no other set has.
+pub fn exclusive_values(sets: [Values]) -> List<Values> {
   var seen = Values(), shared = Values()
   for set in sets {
     shared = values.merged(values.common(seen, set) + shared)
@@ -116,10 +116,20 @@ pub fn exclusive_shares(sets: [Values]) -> List<F64> {
   }
 
   unshared = values.outside(shared)
-  sets.map(set => F64(value_count(values.common(set, unshared))) / F64(value_count(set)))
+  sets.map(set => values.common(set, unshared))
 }
 
-fn value_count(set: [Range]) -> Int { set.sum(range => range.high - range.low + 1) }
+pub fn value_count(set: [Range]) -> Int { set.sum(range => range.high - range.low + 1) }
+
+// Returns the length of a measurement's ranges, for which it doesn't matter whether they include
+// their ends. A range that leaves out a round number starts or stops one millionth from it.
+pub fn length(set: [Range]) -> Int {
+  set.sum(range => {
+    start = if range.low % 10 == 1 { range.low - 1 } else { range.low }
+    end = if range.high % 10 == 9 { range.high + 1 } else { range.high }
+    end - start
+  })
+}
 
 // Returns a lead that's true of no other set. It's as wide as it can be, so that it reads "less
 // than 4 mm" and not "at least 2 mm and less than 4 mm".

@@ -20,7 +20,11 @@ test "no cut separates more pairs than the one that's found" (ends: List<(Small,
 
 test "a lead for one set reaches as far as the others allow" {
   sets = [values.between(2, 9), values.between(4, 7), values.between(6, 20)]
-  expect exclusive_shares(sets) == [2.0 / 8.0, 0.0, 11.0 / 15.0]
+  expect exclusive_values(sets) == [values.between(2, 3), [], values.between(10, 20)]
   expect exclusive_lead(sets, 0) == values.between(0, 3)
   expect exclusive_lead(sets, 2) == values.between(10, values.unlimited)
+}
+
+test "a range is as long whether or not it includes its ends" {
+  expect length(values.between(each(2_000_000, 2_000_001), each(4_999_999, 5_000_000))) == 3_000_000
 }
