@@ -4,15 +4,24 @@
 - **When is a part "known to exist"?** Here, when a lead above says that it's present, or when every
   species that's still possible always has it. Asking in the second case would give a lead that goes
   nowhere.
+- **Does a specimen without flowers have fruit?** Here, it has every part that isn't floral. So if
+  each species describes its fruit, that key asks about the fruit without asking whether there is
+  any. The same goes for a spike that only bears the flowers. Marking such a part `floral`, or
+  writing `fruit: present or absent`, avoids that. Should seasonal parts always be asked about?
 - **When can species "not be separated"?** Here, as rule 4 says. That leaves two cases in which a
   shared ending may name a species that my specimen doesn't fit. One is a count or a measurement in
   which the species overlap: of `2-12`, `2-12` and `2-4`, a specimen with 10 is given all three.
   Following up such overlaps took a trial key for 8 species from 17 couplets to 7,118. The other is
-  a state or a part that's only possible because it's unknown for another species.
+  a state or a part that's only possible because it's unknown for another species. The first case
+  takes in some that a botanist would separate at a glance. Each of these gets just one ending:
+  - `1-10`, `1-10`, `10-20` and `10-20`, which only meet at 10
+  - `5 or more` and `10 or more`
+  - `2-6` and `5-12`, with a third species for which the feature is unknown
 - **What does a description's silence mean?** Here, that the feature is unknown, so any value fits.
   That makes a key longer, but never wrong.
-- **Should there be a limit on a key's length?** The spec gives none, so there's none. Very thin
-  descriptions can need a key that's too long to use, or even to finish (see README.md).
+- **Should there be a limit on a key's length?** The spec gives none, so there's none, and no
+  warning. Thin or overlapping descriptions can need a key that's too long to use, or even to finish
+  (see README.md). The program could stop at a stated length, and say which species are to blame.
 
 ## Rules that must always hold
 1. If my specimen fits a species' description, the key takes me to an ending that names that species.
@@ -31,8 +40,9 @@
   for each species that it doesn't settle. A moderate feature counts as three easy ones, and a hard
   one as nine. Asking first whether its part is there adds that part's effort.
 - Between equal questions, a state or a count beats a measurement, a wide gap beats a narrow one, and
-  then the feature that was declared first wins.
-- A measurement is cut at the roundest number in the middle half of the gap between two ranges.
+  then the feature that was declared first wins. A gap that starts at 0 is as good as a state.
+- A measurement is cut at the roundest number in the middle half of the gap between two ranges. A
+  lead that picks out one species' own ranges, such as `1-2 or 8-9` from `4-5`, stops at their ends.
 - Among species that all overlap, one is split off by any state that only it has, or by numbers that
   make up at least a quarter of its remaining range. A feature that's unknown for it doesn't count.
   A range such as `10 or more` has no end, so no range that does end is a quarter of it.
@@ -50,5 +60,8 @@
   `(moderate)`, `(hard)` or `(floral)`, so a state such as `nut (hard)` can't be the last one.
 - Units aren't converted, and any but the declared one is a mistake. Numbers can't be negative.
 - A line ends with LF or CR LF. Any other line break between its words is a mistake, even in a comment.
-- Every bad indented line is reported, but reading stops at a bad declaration or heading.
-- Names that share an ending are sorted.
+- Every bad indented line is reported, but reading stops at a bad declaration or heading. Lines
+  about an absent part are only reported once the rest of the file has no mistakes.
+- A genus that has no species is left out of the keys, without a warning.
+- Names that share an ending are sorted by their characters' codes, so `Z` is before `a`, and `z`
+  before `é`. A lead starts with a capital, even if its feature is `pH`.
