@@ -8,15 +8,6 @@
   each species describes its fruit, that key asks about the fruit without asking whether there is
   any. The same goes for a spike that only bears the flowers. Marking such a part `floral`, or
   writing `fruit: present or absent`, avoids that. Should seasonal parts always be asked about?
-- **When can species "not be separated"?** Here, as rule 4 says. That leaves two cases in which a
-  shared ending may name a species that my specimen doesn't fit. One is a count or a measurement in
-  which the species overlap: of `2-12`, `2-12` and `2-4`, a specimen with 10 is given all three.
-  Following up such overlaps took a trial key for 8 species from 17 couplets to 7,118. The other is
-  a state or a part that's only possible because it's unknown for another species. The first case
-  takes in some that a botanist would separate at a glance. Each of these gets just one ending:
-  - `1-10`, `1-10`, `10-20` and `10-20`, which only meet at 10
-  - `5 or more` and `10 or more`
-  - `2-6` and `5-12`, with a third species for which the feature is unknown
 - **What does a description's silence mean?** Here, that the feature is unknown, so any value fits.
   That makes a key longer, but never wrong.
 - **Should there be a limit on a key's length?** The spec gives none, so there's none, and no
@@ -28,8 +19,8 @@
 2. I'm asked about a feature only once its part is known to be there, and exactly one of the two
    choices is true of my specimen.
 3. The key for specimens without flowers never asks about flowers, and keeps the other rules.
-4. Species that can't be separated are listed together. Two never are if my specimen shows a feature
-   that both can have, and either
+4. Species that can't be separated, by this rule or by the quarter rule below, are listed together.
+   Two never are if my specimen shows a feature that both can have, and either
    - they have no state or number of it in common, or
    - one's description gives my specimen's state, and the other's doesn't allow it.
 5. A species has its genus's features, except where its own description says otherwise.
@@ -43,9 +34,14 @@
   then the feature that was declared first wins. A gap that starts at 0 is as good as a state.
 - A measurement is cut at the roundest number in the middle half of the gap between two ranges. A
   lead that picks out one species' own ranges, such as `1-2 or 8-9` from `4-5`, stops at their ends.
-- Among species that all overlap, one is split off by any state that only it has, or by numbers that
-  make up at least a quarter of its remaining range. A feature that's unknown for it doesn't count.
-  A range such as `10 or more` has no end, so no range that does end is a quarter of it.
+- Among species that all overlap, one is split off by any state that only it has, unless the feature
+  is unknown for it. A species for which it's unknown has every state.
+- The quarter rule: one is also split off by numbers of its own that make up at least a quarter of
+  its remaining range, or by any at all if that range has no end. Species for which the feature is
+  unknown are left out in deciding that, and go down both leads. Those whose remaining ranges are the
+  same count as one. It takes two species that describe the feature differently.
+- Of those splits, the largest share for its effort is asked first, and the first lead has what's
+  split off. Numbers that end are next to no share of a range that doesn't, so they come last.
 - After that, any state that rule 4 still needs is asked about, with the easiest feature first.
 - A lead only lists the states or counts of species that are still possible, so a specimen that fits
   no description may match neither lead. It may also reach a name, since not every feature is asked.

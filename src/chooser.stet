@@ -45,16 +45,16 @@ fn separate(features: Features, group: [Candidate], at: Size) -> Offer? {
   Offer { first: split.first, score, margin: split.margin }
 }
 
-// Once all the candidates overlap, this looks for values that only one of them can have. These
-// questions lead straight to a name, so they add the least to the key's length.
+// Once all the candidates overlap, this looks for values that one of them has and its rivals don't.
+// These questions leave few candidates on their first side, so they add the least to the key.
 fn single_out(features: Features, group: [Candidate], at: Size) -> Offer? {
-  asked = candidates.with_part(features, group, at)
-  sets = asked.map(index => group[index].values[at])
+  rivals = rivals_for(features, group, at)
+  sets = rivals.map(index => group[index].values[at])
   own = splits.exclusive_values(sets)
 
   // A species would be a poor guess if it stood out only because nobody had described the feature.
-  shares = List.filled_by(asked.size, position => {
-    is_stated = group[asked[position]].is_stated[at]
+  shares = List.filled_by(rivals.size, position => {
+    is_stated = group[rivals[position]].is_stated[at]
     if is_stated { share(features[at].kind, own[position], sets[position]) } else { 0.0 }
   })
 
@@ -65,10 +65,28 @@ fn single_out(features: Features, group: [Candidate], at: Size) -> Offer? {
   Offer { first: splits.exclusive_lead(sets, best), score }
 }
 
+// Returns the positions of the candidates whose values of a feature are compared. Species with the
+// same numbers count as one. One whose numbers are unknown is left out, since it has them all.
+fn rivals_for(features: Features, group: [Candidate], at: Size) -> List<Size> {
+  asked = candidates.with_part(features, group, at)
+
+  // If just one can have the part, it's split off by asking whether that's there.
+  if features[at].has_states() or asked.size == 1 { return asked }
+
+  var first_with = Map<Values, Size>()
+  for index in asked {
+    if group[index].is_stated[at] { _ = first_with.get_or_insert(group[index].values[at], index) }
+  }
+
+  // A couplet needs two species that describe the feature differently.
+  if first_with.size < 2 { [] } else { first_with.values() }
+}
+
 // Returns the fraction of a species' values that are its own, or 0 if they aren't worth a couplet.
 fn share(kind: Kind, own: Values, whole: Values) -> F64 {
   (own_count, whole_count) = (splits.value_count(own), splits.value_count(whole))
   is_enough = kind is :part | :choice(_)
+    or values.includes(whole, values.unlimited)
     or is_a_quarter(own_count, whole_count)
     or (kind is :measure(_) and is_a_quarter(splits.length(own), splits.length(whole)))
 

@@ -137,8 +137,25 @@ test "a state rules out a species that can't have it, however many others can" {
   expect outline_of([unsure, unsure, "petals: present"]) == "flowers(petals(a+b, a+b+c), a+b)"
 }
 
-test "numbers that several species share aren't worth a couplet" {
-  expect outline_of(["length: 2-12", "length: 2-12", "length: 2-4"]) == "a+b+c"
+test "species count as one if what's left of their ranges is the same" {
+  expect outline_of(["length: 2-12", "length: 2-12", "length: 2-4"]) == "length(a+b, a+b+c)"
+  expect outline_of(["length: 2-12", "length: 2-20", "length: 2-4"])
+    == "length(b, length(a+b, a+b+c))"
+}
+
+test "numbers that species with different ranges share aren't worth a couplet" {
+  expect outline_of(["length: 2-12", "length: 2-13", "length: 2-4"]) == "a+b+c"
+}
+
+test "the largest share for its effort is split off first" {
+  expect outline_of(["length: 0-8; width: 0-8", "length: 0-6; width: 0-2", "petals: present"])
+    == "width(a+c, length(a+c, a+b+c))"
+  expect outline_of(["number: 1 or more; width: 0-8", "number: 50 or more; width: 0-6"])
+    == "width(a, number(a, a+b))"
+}
+
+test "any numbers of its own are enough for a range with no end" {
+  expect outline_of(["length: 5 or more", "length: 5.000001 or more"]) == "length(a, a+b)"
 }
 
 test "a species is split off by what's on a part that may be missing" {
@@ -167,6 +184,7 @@ test "a sliver of a range isn't worth a couplet" {
 
 test "a species isn't singled out by what nobody has described" {
   expect outline_of(["colour: red", "petals: present"]) == "a+b"
+  expect outline_of(["length: 2-6", "petals: present"]) == "a+b"
 }
 
 test "just a quarter of a measurement's range is worth a couplet" {
