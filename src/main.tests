@@ -210,3 +210,28 @@ test "a number is only asked about if two species describe it differently" with 
 
   with_tool(() => { expect main_couplets(descriptions) == couplets })
 }
+
+// Each genus has a feature of its own, and nothing tells it from the others. So each one doubles
+// the key, which needs 2^genera - 1 couplets.
+fn unrelated_genera(genera: Size) -> Text {
+  var text = ""
+  for at in 0..genera { text.add("feature f{at} on plant: red, white\n") }
+  for at in 0..genera {
+    text.add("genus G{at}\n")
+    text.add("species G{at} alba\n  f{at}: white\nspecies G{at} rubra\n  f{at}: red\n")
+  }
+
+  text
+}
+
+fn expect_too_long(run: CommandResult, edition: Edition, limit: Int) {
+  expect run.exit_code == 4
+  expect run.stdout == ""
+  expect run.stderr.lines()[0]
+    == "florakey: the {edition.name} key needs more than {limit} couplets"
+}
+
+test "a key that runs away isn't printed" with scenarios {
+  set_time_limit(120s)
+  with_tool(() => expect_too_long(run_command("", input: unrelated_genera(14)), :main, 10_000))
+}
