@@ -49,8 +49,16 @@ spec fn can_use_all(edition: Edition, specimen: Specimen) -> Bool {
   edition == :main or not specimen.is_complete
 }
 
+pub spec fn couplet_count(key: Key) -> Int {
+  claim result >= 0
+
+  :couplet(_, first, second) = key else return 0
+  1 + couplet_count(first.next) + couplet_count(second.next)
+}
+
 pub fn build(plants: Flora, edition: Edition) -> Key {
   claim terminates
+  claim couplet_count(result) <= max(10_000, 10 * plants.species.size)
   claim every specimen: Specimen {
     every at, species in plants.species {
       if is_for(edition, specimen) and fits(plants.features, specimen, species.values) {

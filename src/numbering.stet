@@ -57,6 +57,7 @@ pub fn page_for(features: [Feature], tree: Key) -> Page {
       == key.ending_for(features, tree, specimen)
   }
 
+  claim result.couplets.size == key.couplet_count(tree)
   claim if result.couplets.is_empty() {
     result.start is :ending(_)
   } else {
@@ -83,7 +84,7 @@ fn add_couplets(
 ) -> Destination {
   proved require (from else 0) <= couplets.size
   claim stands_for(couplets, from, result, tree)
-  claim couplets.size >= (old couplets).size
+  claim couplets.size == (old couplets).size + key.couplet_count(tree)
   claim every at in 0..(old couplets).size { couplets[at] == (old couplets)[at] }
   claim match result {
     :couplet(number) => number == (old couplets).size + 1
