@@ -10,9 +10,6 @@
   writing `fruit: present or absent`, avoids that. Should seasonal parts always be asked about?
 - **What does a description's silence mean?** Here, that the feature is unknown, so any value fits.
   That makes a key longer, but never wrong.
-- **Should there be a limit on a key's length?** The spec gives none, so there's none, and no
-  warning. Thin or overlapping descriptions can need a key that's too long to use, or even to finish
-  (see README.md). The program could stop at a stated length, and say which species are to blame.
 
 ## Rules that must always hold
 1. If my specimen fits a species' description, the key takes me to an ending that names that species.
@@ -25,6 +22,8 @@
    - one's description gives my specimen's state, and the other's doesn't allow it.
 5. A species has its genus's features, except where its own description says otherwise.
 6. A mistake in my descriptions is reported with its line, and is never turned into a key.
+7. My keys are printed whole or not at all, and none is ever longer than the limit.
+8. The limit only decides whether a key is printed, and never changes what it says.
 
 ## Other rules
 - The next question is the one that tells apart the most pairs of species for its effort, marked down
@@ -58,6 +57,8 @@
 - A line ends with LF or CR LF. Any other line break between its words is a mistake, even in a comment.
 - Every bad indented line is reported, but reading stops at a bad declaration or heading. Lines
   about an absent part are only reported once the rest of the file has no mistakes.
+- Mistakes are reported before a key is found to be too long. If both keys are, the message names
+  the main one.
 - A genus that has no species is left out of the keys, without a warning.
 - Names that share an ending are sorted by their characters' codes, so `Z` is before `a`, and `z`
   before `é`. A lead starts with a capital, even if its feature is `pH`.

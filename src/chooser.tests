@@ -139,6 +139,8 @@ test "overlapping numbers are asked about just when the quarter rule says so" {
   for seed in 0..2000 {
     var rng = random.new(seed)
     plants = random_plants(edit rng)
-    check_couplets(key.build(parser.parse(file_for(plants)), :main), plants)
+    parsed = parser.parse(file_for(plants))
+    tree = key.build(parsed, :main, key.usual_limit(parsed)) else panic("it's too long")
+    check_couplets(tree, plants)
   }
 }

@@ -1,6 +1,6 @@
 // Puts the keys together under their headings.
 import ./flora { Edition, Flora }
-import ./key
+import ./key { Limit }
 import ./layout
 
 table heading(edition: Edition) -> Str {
@@ -8,17 +8,20 @@ table heading(edition: Edition) -> Str {
   :flowerless => "KEY TO SPECIMENS WITHOUT FLOWERS"
 }
 
-pub fn one_key(plants: Flora, edition: Edition) -> Text {
+// A key needs more couplets than its limit.
+pub data TooLong { edition: Edition }
+
+pub fn one_key(plants: Flora, edition: Edition, limit: Limit) -> Text {
   claim terminates
 
-  section(edition, couplets(plants, edition))
+  section(edition, couplets(plants, edition, limit))
 }
 
-pub fn both_keys(plants: Flora) -> Text {
+pub fn both_keys(plants: Flora, limit: Limit) -> Text {
   claim terminates
 
-  complete = couplets(plants, :main)
-  var flowerless = couplets(plants, :flowerless)
+  complete = couplets(plants, :main, limit)
+  var flowerless = couplets(plants, :flowerless, limit)
   if flowerless == complete {
     flowerless = "The main key asks nothing about flowers, so use that.\n"
   }
@@ -26,8 +29,9 @@ pub fn both_keys(plants: Flora) -> Text {
   "{section(:main, complete)}\n\n{section(:flowerless, flowerless)}"
 }
 
-fn couplets(plants: Flora, edition: Edition) -> Text {
-  layout.key_text(plants, key.build(plants, edition))
+fn couplets(plants: Flora, edition: Edition, limit: Limit) -> Text {
+  tree = key.build(plants, edition, limit) else fail TooLong { edition }
+  layout.key_text(plants, tree)
 }
 
 fn section(edition: Edition, body: Str) -> Text { "{heading(edition)}\n\n{body}" }

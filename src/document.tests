@@ -283,7 +283,7 @@ fn Trial.check_ending(self, names: [Text], batch: Batch) {
 }
 
 fn check_key(traits: [Trait], world: World, edition: Edition) {
-  page = one_key(parser.parse(world.file(traits)), edition)
+  page = one_key(parser.parse(world.file(traits)), edition, Int.max_value())
   everyone = world.described(traits)
   has_couplets = not page.contains("No choices")
   leads = if has_couplets { read_leads(page) } else { [read_only_ending(page)] }
@@ -399,6 +399,6 @@ test "a damaged file gives a key or a list of problems" (position: u16, new_byte
     return
   }
 
-  keys = both_keys(plants)
+  keys = both_keys(plants, key.usual_limit(plants))
   for species in plants.species { expect keys.count(species.name) >= 1 }
 }

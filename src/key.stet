@@ -56,51 +56,77 @@ pub spec fn couplet_count(key: Key) -> Int {
   1 + couplet_count(first.next) + couplet_count(second.next)
 }
 
-pub fn build(plants: Flora, edition: Edition) -> Key {
+// The most couplets that a key may have.
+pub type Limit = Int where it >= 1
+
+pub fn usual_limit(plants: Flora) -> Limit { max(10_000, 10 * plants.species.size) }
+
+// Returns none as soon as the key needs more couplets than the limit.
+pub fn build(plants: Flora, edition: Edition, limit: Limit) -> Key? {
   claim terminates
-  claim couplet_count(result) <= max(10_000, 10 * plants.species.size)
+  claim if result is some(key) { couplet_count(key) <= limit }
   claim every specimen: Specimen {
     every at, species in plants.species {
-      if is_for(edition, specimen) and fits(plants.features, specimen, species.values) {
-        identifies(plants.features, result, specimen, at)
+      if result is some(key)
+          and is_for(edition, specimen)
+          and fits(plants.features, specimen, species.values) {
+        identifies(plants.features, key, specimen, at)
       }
     }
   }
 
   // Two species that a specimen tells apart aren't both at its ending.
   claim every contrast: Contrast {
-    if can_use_all(edition, contrast.specimen)
+    if result is some(key)
+        and can_use_all(edition, contrast.specimen)
         and plants.species.get(contrast.one) is some(one)
         and plants.species.get(contrast.other) is some(other)
         and tells_apart(
           plants.features, contrast.specimen, contrast.feature, one.values, one.is_stated,
           other.values,
         ) {
-      not lists_together(plants.features, result, contrast)
+      not lists_together(plants.features, key, contrast)
     }
   }
 
-  grow(plants.features, edition, candidates.everyone(plants))
+  var room: Room = limit
+  grow(plants.features, edition, candidates.everyone(plants), edit room)
 }
 
-fn grow(features: Features, edition: Edition, take group: List<Candidate>) -> Key {
+// How many more couplets the key may have.
+type Room = Int where it >= 0
+
+fn grow(
+  features: Features,
+  edition: Edition,
+  take group: List<Candidate>,
+  edit room: Room,
+) -> Key? {
   decreases breadth(group, features.size)
+  claim if result is some(key) { room == old room - couplet_count(key) }
   claim every specimen: Specimen {
     every species: Size {
-      if is_for(edition, specimen) and is_possible(features, old group, specimen, species) {
-        identifies(features, result, specimen, species)
+      if result is some(key)
+          and is_for(edition, specimen)
+          and is_possible(features, old group, specimen, species) {
+        identifies(features, key, specimen, species)
       }
     }
   }
 
   claim every contrast: Contrast {
-    if can_use_all(edition, contrast.specimen) and is_decisive(features, old group, contrast) {
-      not lists_together(features, result, contrast)
+    if result is some(key)
+        and can_use_all(edition, contrast.specimen)
+        and is_decisive(features, old group, contrast) {
+      not lists_together(features, key, contrast)
     }
   }
 
   question =
     next_question(features, edition, group) else return :ending(group.map(each => each.species))
+  if room == 0 { return none }
+  room -= 1
+
   first = branch(features, group, question.feature, question.first)
   second = branch(features, group, question.feature, values.outside(question.first))
 
@@ -109,8 +135,8 @@ fn grow(features: Features, edition: Edition, take group: List<Candidate>) -> Ke
 
   :couplet(
     question.feature,
-    Lead { values: first.values, next: grow(features, edition, take first.group) },
-    Lead { values: second.values, next: grow(features, edition, take second.group) },
+    Lead { values: first.values, next: try grow(features, edition, take first.group, edit room) },
+    Lead { values: second.values, next: try grow(features, edition, take second.group, edit room) },
   )
 }
 

@@ -22,7 +22,7 @@ fn outline_of(descriptions: [Str], edition: Edition = :main) -> Text {
   }
 
   plants = parser.parse(text)
-  outline(plants.features, build(plants, edition))
+  outline(plants.features, build(plants, edition, usual_limit(plants)) else panic("it's too long"))
 }
 
 fn outline(features: [Feature], key: Key) -> Text {
@@ -207,4 +207,10 @@ test "of two ranges that overlap, each is split off just if a quarter or more is
       }
     }
   }
+}
+
+test "a key may have 10,000 couplets, or ten for each species if that's more" {
+  (species, limit) = each((1, 10_000), (1000, 10_000), (1001, 10_010))
+  names = List.filled_by(species, at => "species X {at}\n").join("")
+  expect usual_limit(parser.parse("genus X\n{names}")) == limit
 }

@@ -6,6 +6,7 @@ import io
 import system
 import ./document
 import ./flora { Edition }
+import ./key
 import ./parser
 
 // Turns plant descriptions into a numbered identification key.
@@ -16,9 +17,20 @@ data Options {
 
 Options is cli.Cli { file as "FILE", only as "--only" }
 
+const advice = """
+  A species is keyed out on both sides of each feature that's unknown for it, or in which it varies.
+  Describe a few features with states for every genus, including some that need no flowers.
+  --only main or --only flowerless makes just one of the keys.
+  """
+
 // Prints the message on standard error, with any control characters escaped, and returns the code.
 fn report_error(exit_code: u8, message: Str) -> u8 {
   io.report(exit_code, "{system.unquoted_line(message)}")
+}
+
+fn report_too_long(edition: Edition, limit: key.Limit) -> u8 {
+  io.print_error("florakey: the {edition.name} key needs more than {limit} couplets\n{advice}")
+  4
 }
 
 fn main() -> u8 {
@@ -37,10 +49,13 @@ fn main() -> u8 {
     return 1
   }
 
-  output = if options.only is some(edition) {
-    document.one_key(plants, edition)
+  limit = key.usual_limit(plants)
+  output = (if options.only is some(edition) {
+    document.one_key(plants, edition, limit)
   } else {
-    document.both_keys(plants)
+    document.both_keys(plants, limit)
+  }) catch too_long {
+    return report_too_long(too_long.edition, limit)
   }
 
   io.with_stdout(print => print(output)) catch e {

@@ -235,3 +235,12 @@ test "a key that runs away isn't printed" with scenarios {
   set_time_limit(120s)
   with_tool(() => expect_too_long(run_command("", input: unrelated_genera(14)), :main, 10_000))
 }
+
+test "mistakes are reported before a key is found to be too long" with scenarios {
+  with_tool(() => {
+    expect run_command("", input: unrelated_genera(30) + "  scent: sweet\n") == CommandResult {
+      exit_code: 1,
+      stderr: "standard input:181: 'scent' isn't declared above\n",
+    }
+  })
+}
