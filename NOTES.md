@@ -59,6 +59,7 @@
   about an absent part are only reported once the rest of the file has no mistakes.
 - Mistakes are reported before a key is found to be too long. If both keys are, the message names
   the main one.
+- The N of `--max-couplets` is written in digits alone, and can be as large as I like.
 - A genus that has no species is left out of the keys, without a warning.
 - Names that share an ending are sorted by their characters' codes, so `Z` is before `a`, and `z`
   before `é`. A lead starts with a capital, even if its feature is `pH`.

@@ -402,3 +402,19 @@ test "a damaged file gives a key or a list of problems" (position: u16, new_byte
   keys = both_keys(plants, key.usual_limit(plants))
   for species in plants.species { expect keys.count(species.name) >= 1 }
 }
+
+test "the limit only decides whether a key is printed" (seed: Int, edition: Edition) {
+  var rng = random.new(seed)
+  traits = random_traits(edit rng)
+  plants = parser.parse(full_world(traits, edit rng).file(traits))
+  whole = one_key(plants, edition, Int.max_value())
+  needed = whole.lines().count(line => line.cut('b').0.to_int() is not none)
+  for limit in [1, needed / 2, needed - 1, needed, needed + 1] {
+    if limit < 1 { continue }
+    if limit >= needed {
+      expect one_key(plants, edition, limit) == whole
+    } else {
+      expect one_key(plants, edition, limit) fails TooLong { edition }
+    }
+  }
+}

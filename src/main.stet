@@ -1,4 +1,4 @@
-// florakey [--only main|flowerless] [FILE]
+// florakey [--only main|flowerless] [--max-couplets N] [FILE]
 //
 // Reads descriptions from the file, or from standard input, and prints their keys.
 import cli
@@ -13,14 +13,36 @@ import ./parser
 data Options {
   file: cli.FileOrDash?,  // the descriptions, or else standard input
   only: Edition?,         // print just the main key, or just the one for specimens without flowers
+  // refuse a longer key; the default is 10000, or 10 per species if more
+  max_couplets: MaxCouplets?,
 }
 
-Options is cli.Cli { file as "FILE", only as "--only" }
+Options is cli.Cli {
+  file as "FILE", only as "--only", max_couplets as "--max-couplets N"
+}
+
+data MaxCouplets { limit: key.Limit }
+
+MaxCouplets is Shown {
+  fn text(self) -> Text { "{@limit}" }
+}
+
+MaxCouplets is FromText {
+  misfit = "has to be a whole number of 1 or more"
+
+  fn read(text: Str) -> MaxCouplets? {
+    if text.is_empty() or not text.bytes.all(byte => byte.is_digit()) { return none }
+
+    // No key could reach the largest Int, so a number that's larger still means the same.
+    MaxCouplets { limit: try key.Limit.of(text.to_int() else Int.max_value()) }
+  }
+}
 
 const advice = """
   A species is keyed out on both sides of each feature that's unknown for it, or in which it varies.
   Describe a few features with states for every genus, including some that need no flowers.
   --only main or --only flowerless makes just one of the keys.
+  --max-couplets N allows a key to have N couplets.
   """
 
 // Prints the message on standard error, with any control characters escaped, and returns the code.
@@ -49,7 +71,7 @@ fn main() -> u8 {
     return 1
   }
 
-  limit = key.usual_limit(plants)
+  limit = options.max_couplets?.limit else key.usual_limit(plants)
   output = (if options.only is some(edition) {
     document.one_key(plants, edition, limit)
   } else {

@@ -244,3 +244,79 @@ test "mistakes are reported before a key is found to be too long" with scenarios
     }
   })
 }
+
+// The main key has two couplets, and the flowerless key has three.
+const three_violets = """
+  part flowers on plant (easy)
+  feature flower colour on flowers (easy): violet, white, yellow
+  feature habit on plant: upright, creeping
+  feature leaf hairs on plant: hairy, hairless
+  genus Viola
+  species Viola alba
+    flower colour: white
+    habit: creeping
+    leaf hairs: hairy
+  species Viola lutea
+    flower colour: yellow
+    habit: upright
+    leaf hairs: hairless
+  species Viola riviniana
+    flower colour: violet
+    habit: upright or creeping
+    leaf hairs: hairy or hairless
+  """
+
+test "a key with exactly the limit is printed, and one that isn't asked for isn't counted"
+    with scenarios {
+  couplets = """
+    1a.     Flower colour: violet ...................... Viola riviniana
+    1b.     Flower colour: white or yellow ............. 2
+
+    2a (1). Flower colour: white ....................... Viola alba
+    2b.     Flower colour: yellow ...................... Viola lutea
+
+    """
+
+  with_tool(() => {
+    expect run_command("--max-couplets 2 --only main", input: three_violets)
+      == CommandResult { stdout: main_heading + couplets }
+    expect run_command(
+      "--max-couplets 1 --only flowerless",
+      input: three_violets.replace("on plant:", "on flowers:"),
+    ).exit_code == 0
+  })
+}
+
+test "each key is counted by itself, and neither is printed if one is too long" with scenarios {
+  with_tool(() => {
+    expect_too_long(run_command("--max-couplets 1", input: three_violets), :main, 1)
+    expect_too_long(run_command("--max-couplets 2", input: three_violets), :flowerless, 2)
+    expect_too_long(
+      run_command("--max-couplets 1 --only flowerless", input: three_violets),
+      :flowerless,
+      1,
+    )
+    expect run_command("--max-couplets 3", input: three_violets)
+      == CommandResult { stdout: run_command("", input: three_violets).stdout }
+  })
+}
+
+test "a key that's too long comes with advice" with scenarios {
+  with_tool(() => {
+    run = run_command("--max-couplets 1", input: three_violets)
+    for word in ["Describe", "--only", "--max-couplets"] { expect run.stderr.contains(word) }
+  })
+}
+
+test "the limit is any whole number of 1 or more" with scenarios {
+  with_tool(() => {
+    for right in ["1", "007", "9223372036854775807", "9".repeat(30)] {
+      expect run_command("--max-couplets {right} violets") == CommandResult { stdout: both_keys }
+    }
+
+    for wrong in ["0", "00", "-1", "2.5", "1e3", "10,000", "many", ""] {
+      run = run_command("violets --max-couplets {wrong}")
+      expect run.exit_code == 2 and run.stdout == ""
+    }
+  })
+}

@@ -32,3 +32,8 @@ expect_refused 10000
 
 write_flora 1140
 expect_refused 12000
+
+# The option can raise the limit too. The first 14 genera need 16,383 couplets.
+sed '/^genus G14$/,$d' runaway.flora > fewer.flora
+"$PROGRAM" --only main --max-couplets 16383 fewer.flora > out
+[ "$(grep -c '^[0-9]*b\.' out)" -eq 16383 ]
