@@ -56,6 +56,24 @@ pub spec fn couplet_count(key: Key) -> Int {
   1 + couplet_count(first.next) + couplet_count(second.next)
 }
 
+// Says whether this is the key that asks every question there is to ask, with no limit.
+spec fn is_whole(features: Features, edition: Edition, group: [Candidate], key: Key) -> Bool {
+  match key {
+    :ending(named) =>
+      next_question(features, edition, group) is none and named == group.map(each => each.species)
+    :couplet(at, first, second) => {
+      question = next_question(features, edition, group) else return false
+      one = branch(features, group, question.feature, question.first)
+      other = branch(features, group, question.feature, values.outside(question.first))
+      at == question.feature
+        and first.values == one.values
+        and second.values == other.values
+        and is_whole(features, edition, one.group, first.next)
+        and is_whole(features, edition, other.group, second.next)
+    }
+  }
+}
+
 // The most couplets that a key may have.
 pub type Limit = Int where it >= 1
 
@@ -65,6 +83,19 @@ pub fn usual_limit(plants: Flora) -> Limit { max(10_000, 10 * plants.species.siz
 pub fn build(plants: Flora, edition: Edition, limit: Limit) -> Key? {
   claim terminates
   claim if result is some(key) { couplet_count(key) <= limit }
+
+  // The limit only decides whether the key is made.
+  claim if result is some(key) {
+    is_whole(plants.features, edition, candidates.everyone(plants), key)
+  }
+
+  claim every key: Key {
+    if is_whole(plants.features, edition, candidates.everyone(plants), key)
+        and couplet_count(key) <= limit {
+      result == key
+    }
+  }
+
   claim every specimen: Specimen {
     every at, species in plants.species {
       if result is some(key)
@@ -104,6 +135,13 @@ fn grow(
 ) -> Key? {
   decreases breadth(group, features.size)
   claim if result is some(key) { room == old room - couplet_count(key) }
+  claim if result is some(key) { is_whole(features, edition, old group, key) }
+  claim every key: Key {
+    if is_whole(features, edition, old group, key) and couplet_count(key) <= old room {
+      result == key
+    }
+  }
+
   claim every specimen: Specimen {
     every species: Size {
       if result is some(key)
