@@ -97,9 +97,7 @@ fn split_at(tally: Tally, first: [Range]) -> Split {
   for set, species in tally {
     if not values.overlap(set, first) {
       split.only_second += species
-    } else if set.all(
-      inner => first.any(outer => outer.low <= inner.low and inner.high <= outer.high)
-    ) {
+    } else if is_inside(set, first) {
       split.only_first += species
     }
   }
@@ -107,10 +105,17 @@ fn split_at(tally: Tally, first: [Range]) -> Split {
   split
 }
 
+// The ranges of `whole` have to be merged.
+fn is_inside(set: [Range], whole: [Range]) -> Bool {
+  set.all(inner => whole.any(outer => outer.low <= inner.low and inner.high <= outer.high))
+}
+
 // Returns, for each set, the values that no other set has.
 pub fn exclusive_values(sets: [Values]) -> List<Values> {
   var seen = Values(), shared = Values()
   for set in sets {
+    // In a long key, most species have values that two others have had already.
+    if is_inside(set, shared) { continue }
     shared = values.merged(values.common(seen, set) + shared)
     seen = values.merged(seen + set)
   }
