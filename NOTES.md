@@ -1,15 +1,10 @@
 # Notes
 
 ## Open questions about the spec
-- **When is a part "known to exist"?** Here, when a lead above says that it's present, or when every
-  species that's still possible always has it. Asking in the second case would give a lead that goes
-  nowhere.
-- **Does a specimen without flowers have fruit?** Here, it has every part that isn't floral. So if
-  each species describes its fruit, that key asks about the fruit without asking whether there is
-  any. The same goes for a spike that only bears the flowers. Marking such a part `floral`, or
-  writing `fruit: present or absent`, avoids that. Should seasonal parts always be asked about?
-- **What does a description's silence mean?** Here, that the feature is unknown, so any value fits.
-  That makes a key longer, but never wrong.
+- **Should a lone species' numbers lead to a question about their part?** If just one of the species
+  that are left can have a part, and it describes something on it, the key asks whether the part is
+  there, even if its line for the part is `unknown`. Two species with the same numbers there aren't
+  asked about, since a couplet needs two that describe the feature differently.
 
 ## Rules that must always hold
 1. If my specimen fits a species' description, the key takes me to an ending that names that species.
@@ -26,6 +21,11 @@
 8. The limit only decides whether a key is printed, and never changes what it says.
 
 ## Other rules
+- A part is known to exist if a lead above says so, or if every species that's still possible always
+  has it.
+- A description's silence means unknown, so any value fits.
+- A specimen without flowers has every part that isn't floral. So that key may ask about fruit without
+  asking whether there is any, unless the fruit is marked `floral` or is `present or absent`.
 - The next question is the one that tells apart the most pairs of species for its effort, marked down
   for each species that it doesn't settle. A moderate feature counts as three easy ones, and a hard
   one as nine. Asking first whether its part is there adds that part's effort.
