@@ -1,16 +1,15 @@
 # Notes
 
 ## Open questions about the spec
-- **Should a lone species' numbers lead to a question about their part?** If just one of the species
-  that are left can have a part, and it describes something on it, the key asks whether the part is
-  there, even if its line for the part is `unknown`. Two species with the same numbers there aren't
-  asked about, since a couplet needs two that describe the feature differently.
+None.
 
 ## Rules that must always hold
-1. If my specimen fits a species' description, the key takes me to an ending that names that species.
+1. In every key, if my specimen fits a species' description in all that it shows, the key takes me to
+   an ending that names that species.
 2. I'm asked about a feature only once its part is known to be there, and exactly one of the two
    choices is true of my specimen.
-3. The key for specimens without flowers never asks about flowers, and keeps the other rules.
+3. No key asks about anything that's missing from it, not even whether it's present, and each keeps
+   the other rules for what the specimen shows. All that's floral is missing from the flowerless key.
 4. Species that can't be separated, by this rule or by the quarter rule below, are listed together.
    Two never are if my specimen shows a feature that both can have, and either
    - they have no state or number of it in common, or
@@ -24,8 +23,21 @@
 - A part is known to exist if a lead above says so, or if every species that's still possible always
   has it.
 - A description's silence means unknown, so any value fits.
-- A specimen without flowers has every part that isn't floral. So that key may ask about fruit without
-  asking whether there is any, unless the fruit is marked `floral` or is `present or absent`.
+- A specimen shows all that its plant has, other than what's missing from its key. So the flowerless
+  key may ask about fruit without asking whether there is any, unless the fruit is marked `floral` or
+  is `present or absent`.
+- What a `key` line or `--without` names is missing, and so is all that's on it, wherever that's
+  declared. `flowers` or `flower` stands for everything floral, even if no part has that name. Any
+  other floral part stands just for itself. No species is dropped, and descriptions mean the same.
+- Declared keys follow the usual two, in order. One that would read exactly like a key above it, down
+  to its `differ in` lines, just names the first such key. A key that's printed alone is given in full.
+- `--without` makes one key, called `incomplete`. It lacks what the key after `--only` does, and then
+  those things. A `key` line may use that name too.
+- A heading lists each thing once, in the order given and spelt as declared, even if it's on another
+  that's listed. Everything floral is called `flowers`.
+- A shared ending lists each missing part or feature in which some two of its species have no state or
+  number in common, in the order declared. A species only counts if its description and the leads
+  above allow it every part that the thing is on.
 - The next question is the one that tells apart the most pairs of species for its effort, marked down
   for each species that it doesn't settle. A moderate feature counts as three easy ones, and a hard
   one as nine. Asking first whether its part is there adds that part's effort.
@@ -39,26 +51,33 @@
   its remaining range, or by any at all if that range has no end. Species for which the feature is
   unknown are left out in deciding that, and go down both leads. Those whose remaining ranges are the
   same count as one. It takes two species that describe the feature differently.
+- If just one of the species that are left can have a part, and it describes something on it, the key
+  may ask whether the part is there, even if its line for the part is `unknown`.
 - Of those splits, the largest share for its effort is asked first, and the first lead has what's
   split off. Numbers that end are next to no share of a range that doesn't, so they come last.
 - After that, any state that rule 4 still needs is asked about, with the easiest feature first.
 - A lead only lists the states or counts of species that are still possible, so a specimen that fits
   no description may match neither lead. It may also reach a name, since not every feature is asked.
-- In the main key, "Flowers absent" means that the species has none. The other key never asks it.
+- In the main key, "Flowers absent" means that the species has none. So it does in any key
+  that asks it.
 - A line that allows a part to be absent, such as `petals: absent`, doesn't imply the part that it's on.
 - It's a mistake to describe something on a part that the same description, or its genus, calls
   absent. That includes a part that's `present or absent`. A species may still lack a part that its
   genus describes.
 - In a declaration, `or` separates states as a comma does, unless the text between two commas has
   `or more`, `or less` or `or fewer` in it. So `more or less round` and `two or more` are one each.
+- Case doesn't matter anywhere in a `key` line, or in a name after `--only` or `--without`. Every comma
+  in the line separates two things, so a name that has a comma can only be given to `--without`.
+- A `key` line is a bad declaration if it's malformed, lists `plant` or something that isn't declared
+  above, or reuses a key's name, including `main` and `flowerless`.
 - Notes go before a declaration's colon. A unit or a list of states can't start or end with `(easy)`,
   `(moderate)`, `(hard)` or `(floral)`, so a state such as `nut (hard)` can't be the last one.
 - Units aren't converted, and any but the declared one is a mistake. Numbers can't be negative.
 - A line ends with LF or CR LF. Any other line break between its words is a mistake, even in a comment.
 - Every bad indented line is reported, but reading stops at a bad declaration or heading. Lines
   about an absent part are only reported once the rest of the file has no mistakes.
-- Mistakes are reported before a key is found to be too long. If both keys are, the message names
-  the main one.
+- Mistakes are reported first, then an unknown name after `--only` or `--without`, which is a wrong
+  option, and then a key that's too long. If several keys are, the message names the first.
 - The N of `--max-couplets` is written in digits alone, and can be as large as I like.
 - A genus that has no species is left out of the keys, without a warning.
 - Names that share an ending are sorted by their characters' codes, so `Z` is before `a`, and `z`
