@@ -1,7 +1,7 @@
 // The species that are still possible at some point in a key.
 part proofs/candidates
 
-import ./flora { Feature, Features, Flora, is_on, needs_flowers, present }
+import ./flora { Feature, Features, Flora, is_missing, is_on, present }
 import ./specimens { Specimen, can_have, fits, shows, tells_apart }
 import ./values { Allowed, Range, Value, Values, holds, share_a_value }
 
@@ -154,7 +154,7 @@ pub fn unconfirmed_part(features: Features, group: [Candidate], at: Size) -> Siz
   claim every specimen: Specimen {
     every candidate in group {
       if fits(features, specimen, candidate.values)
-          and (specimen.is_complete or not needs_flowers(features, at)) {
+          and not is_missing(features, specimen.lacks, at) {
         shows(features, specimen, result else at)
       }
     }

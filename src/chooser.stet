@@ -1,7 +1,7 @@
 // Chooses what to ask next. This decides how long a key is and how easy it is to use. Whatever it
 // chooses, the key module sees that no specimen goes astray.
 import ./candidates { Candidate }
-import ./flora { Edition, Features, Kind, needs_flowers }
+import ./flora { Features, Kind, Lack, is_missing }
 import ./splits { Split }
 import ./values { Values }
 
@@ -9,25 +9,24 @@ import ./values { Values }
 pub data Question { feature: Size, first: Values }
 
 // Returns none if no question separates two candidates or singles one out.
-pub fn choose(features: Features, edition: Edition, group: [Candidate]) -> Question? {
+pub fn choose(features: Features, lacks: [Lack], group: [Candidate]) -> Question? {
   claim if result is some(question) {
-    question.feature < features.size
-      and (edition == :main or not needs_flowers(features, question.feature))
+    question.feature < features.size and not is_missing(features, lacks, question.feature)
   }
 
   if group.size < 2 { return none }
-  separating = best_offer(features, edition, at => separate(features, group, at))
-  separating else best_offer(features, edition, at => single_out(features, group, at))
+  separating = best_offer(features, lacks, at => separate(features, group, at))
+  separating else best_offer(features, lacks, at => single_out(features, group, at))
 }
 
 // One feature's best question. The margin settles a tie between scores.
 data Offer { first: Values, score: F64, margin: F64 = 1.0 }
 
 // If two features do equally well, the one that was declared first wins.
-fn best_offer(features: Features, edition: Edition, offer_for: fn(Size) -> Offer?) -> Question? {
+fn best_offer(features: Features, lacks: [Lack], offer_for: fn(Size) -> Offer?) -> Question? {
   var best: Question? = none, best_rank = (0.0, 0.0)
   for at in 0..features.size {
-    if not edition.may_ask(features, at) { continue }
+    if not flora.may_ask(features, lacks, at) { continue }
     offer = offer_for(at) else continue
     if (offer.score, offer.margin) > best_rank {
       best_rank = (offer.score, offer.margin)

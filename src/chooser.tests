@@ -140,7 +140,7 @@ test "overlapping numbers are asked about just when the quarter rule says so" {
     var rng = random.new(seed)
     plants = random_plants(edit rng)
     parsed = parser.parse(file_for(plants))
-    tree = key.build(parsed, :main, key.usual_limit(parsed)) else panic("it's too long")
+    tree = key.build(parsed, [], key.usual_limit(parsed)) else panic("it's too long")
     check_couplets(tree, plants)
   }
 }

@@ -30,7 +30,7 @@ pub fn both_keys(plants: Flora, limit: Limit) -> Text {
 }
 
 fn couplets(plants: Flora, edition: Edition, limit: Limit) -> Text {
-  tree = key.build(plants, edition, limit) else fail TooLong { edition }
+  tree = key.build(plants, edition.lacks(), limit) else fail TooLong { edition }
   layout.key_text(plants, tree)
 }
 

@@ -95,23 +95,44 @@ pub fn parts_of(features: Features, at: Size) -> List<Size> {
   parts
 }
 
+// Something that a specimen was collected without: everything floral, or one part or feature.
+pub type Lack = flowers | feature(at: Size)
+
 // The main key is for complete specimens. The other is for those that aren't in flower.
 pub type Edition = main | flowerless
 
-// Whether a species has flowers can't be asked either, since a flowerless specimen doesn't show it.
-pub fn Edition.may_ask(self, features: Features, at: Size) -> Bool {
-  decreases at
-  claim result == (self == :main or not needs_flowers(features, at))
-
-  if self is :main { return true }
-  if features[at].is_floral { return false }
-  part = features[at].part else return true
-  @may_ask(features, part)
+pub fn Edition.lacks(self) -> List<Lack> {
+  match self {
+    :main => []
+    :flowerless => [:flowers]
+  }
 }
 
-pub spec fn needs_flowers(features: [Feature], at: Int) -> Bool {
+// Whether a missing part is present can't be asked either, since the specimen doesn't show it.
+pub fn may_ask(features: Features, lacks: [Lack], at: Size) -> Bool {
+  decreases at
+  claim result == not is_missing(features, lacks, at)
+
+  if lacks.has(:feature(at)) or (features[at].is_floral and lacks.has(:flowers)) { return false }
+  part = features[at].part else return true
+  may_ask(features, lacks, part)
+}
+
+// Says whether a feature is itself among the things that are lacked.
+pub spec fn is_lacked(features: [Feature], lacks: [Lack], at: Int) -> Bool {
+  any lack in lacks {
+    match lack {
+      :flowers => features.get(at)?.is_floral == true
+      :feature(named) => named == at
+    }
+  }
+}
+
+// Says whether a feature is lacked, or is on something that's missing.
+pub spec fn is_missing(features: [Feature], lacks: [Lack], at: Int) -> Bool {
   decreases max(at, 0)
 
   feature = features.get(at) else return false
-  feature.is_floral or (feature.part is some(part) and part < at and needs_flowers(features, part))
+  is_lacked(features, lacks, at)
+    or (feature.part is some(part) and part < at and is_missing(features, lacks, part))
 }

@@ -3,7 +3,7 @@ import ./candidates {
   Candidate, Contrast, breadth, is_decisive, is_divided, is_possible, rules_something_out,
 }
 import ./chooser { Question }
-import ./flora { Edition, Feature, Features, Flora, present }
+import ./flora { Feature, Features, Flora, Lack, is_missing, present }
 import ./leftovers
 import ./specimens { Specimen, fits, shows, tells_apart }
 import ./values { Range, Value, Values, holds }
@@ -40,13 +40,11 @@ spec fn lists_together(features: [Feature], key: Key, contrast: Contrast) -> Boo
     and named.has(contrast.other)
 }
 
-spec fn is_for(edition: Edition, specimen: Specimen) -> Bool {
-  edition == :flowerless or specimen.is_complete
-}
-
-// Says whether the edition may ask about all that the specimen shows.
-spec fn can_use_all(edition: Edition, specimen: Specimen) -> Bool {
-  edition == :main or not specimen.is_complete
+// Says whether all that's missing from the specimen is missing from the key too.
+spec fn is_for(features: [Feature], lacks: [Lack], specimen: Specimen) -> Bool {
+  every at in 0..features.size {
+    if is_missing(features, specimen.lacks, at) { is_missing(features, lacks, at) }
+  }
 }
 
 pub spec fn couplet_count(key: Key) -> Int {
@@ -57,19 +55,19 @@ pub spec fn couplet_count(key: Key) -> Int {
 }
 
 // Says whether this is the key that asks every question there is to ask, with no limit.
-spec fn is_whole(features: Features, edition: Edition, group: [Candidate], key: Key) -> Bool {
+spec fn is_whole(features: Features, lacks: [Lack], group: [Candidate], key: Key) -> Bool {
   match key {
     :ending(named) =>
-      next_question(features, edition, group) is none and named == group.map(each => each.species)
+      next_question(features, lacks, group) is none and named == group.map(each => each.species)
     :couplet(at, first, second) => {
-      question = next_question(features, edition, group) else return false
+      question = next_question(features, lacks, group) else return false
       one = branch(features, group, question.feature, question.first)
       other = branch(features, group, question.feature, values.outside(question.first))
       at == question.feature
         and first.values == one.values
         and second.values == other.values
-        and is_whole(features, edition, one.group, first.next)
-        and is_whole(features, edition, other.group, second.next)
+        and is_whole(features, lacks, one.group, first.next)
+        and is_whole(features, lacks, other.group, second.next)
     }
   }
 }
@@ -80,17 +78,17 @@ pub type Limit = Int where it >= 1
 pub fn usual_limit(plants: Flora) -> Limit { max(10_000, 10 * plants.species.size) }
 
 // Returns none as soon as the key needs more couplets than the limit.
-pub fn build(plants: Flora, edition: Edition, limit: Limit) -> Key? {
+pub fn build(plants: Flora, lacks: [Lack], limit: Limit) -> Key? {
   claim terminates
   claim if result is some(key) { couplet_count(key) <= limit }
 
   // The limit only decides whether the key is made.
   claim if result is some(key) {
-    is_whole(plants.features, edition, candidates.everyone(plants), key)
+    is_whole(plants.features, lacks, candidates.everyone(plants), key)
   }
 
   claim every key: Key {
-    if is_whole(plants.features, edition, candidates.everyone(plants), key)
+    if is_whole(plants.features, lacks, candidates.everyone(plants), key)
         and couplet_count(key) <= limit {
       result == key
     }
@@ -99,17 +97,17 @@ pub fn build(plants: Flora, edition: Edition, limit: Limit) -> Key? {
   claim every specimen: Specimen {
     every at, species in plants.species {
       if result is some(key)
-          and is_for(edition, specimen)
+          and is_for(plants.features, lacks, specimen)
           and fits(plants.features, specimen, species.values) {
         identifies(plants.features, key, specimen, at)
       }
     }
   }
 
-  // Two species that a specimen tells apart aren't both at its ending.
+  // Two species that a specimen tells apart, by what the key may ask, aren't both at its ending.
   claim every contrast: Contrast {
     if result is some(key)
-        and can_use_all(edition, contrast.specimen)
+        and not is_missing(plants.features, lacks, contrast.feature)
         and plants.species.get(contrast.one) is some(one)
         and plants.species.get(contrast.other) is some(other)
         and tells_apart(
@@ -121,23 +119,18 @@ pub fn build(plants: Flora, edition: Edition, limit: Limit) -> Key? {
   }
 
   var room: Room = limit
-  grow(plants.features, edition, candidates.everyone(plants), edit room)
+  grow(plants.features, lacks, candidates.everyone(plants), edit room)
 }
 
 // How many more couplets the key may have.
 type Room = Int where it >= 0
 
-fn grow(
-  features: Features,
-  edition: Edition,
-  take group: List<Candidate>,
-  edit room: Room,
-) -> Key? {
+fn grow(features: Features, lacks: [Lack], take group: List<Candidate>, edit room: Room) -> Key? {
   decreases breadth(group, features.size)
   claim if result is some(key) { room == old room - couplet_count(key) }
-  claim if result is some(key) { is_whole(features, edition, old group, key) }
+  claim if result is some(key) { is_whole(features, lacks, old group, key) }
   claim every key: Key {
-    if is_whole(features, edition, old group, key) and couplet_count(key) <= old room {
+    if is_whole(features, lacks, old group, key) and couplet_count(key) <= old room {
       result == key
     }
   }
@@ -145,7 +138,7 @@ fn grow(
   claim every specimen: Specimen {
     every species: Size {
       if result is some(key)
-          and is_for(edition, specimen)
+          and is_for(features, lacks, specimen)
           and is_possible(features, old group, specimen, species) {
         identifies(features, key, specimen, species)
       }
@@ -154,14 +147,14 @@ fn grow(
 
   claim every contrast: Contrast {
     if result is some(key)
-        and can_use_all(edition, contrast.specimen)
+        and not is_missing(features, lacks, contrast.feature)
         and is_decisive(features, old group, contrast) {
       not lists_together(features, key, contrast)
     }
   }
 
   question =
-    next_question(features, edition, group) else return :ending(group.map(each => each.species))
+    next_question(features, lacks, group) else return :ending(group.map(each => each.species))
   if room == 0 { return none }
   room -= 1
 
@@ -173,23 +166,23 @@ fn grow(
 
   :couplet(
     question.feature,
-    Lead { values: first.values, next: try grow(features, edition, take first.group, edit room) },
-    Lead { values: second.values, next: try grow(features, edition, take second.group, edit room) },
+    Lead { values: first.values, next: try grow(features, lacks, take first.group, edit room) },
+    Lead { values: second.values, next: try grow(features, lacks, take second.group, edit room) },
   )
 }
 
 // A question that ruled nothing out would be asked again and again, so the chooser's is checked.
-fn next_question(features: Features, edition: Edition, group: [Candidate]) -> Question? {
+fn next_question(features: Features, lacks: [Lack], group: [Candidate]) -> Question? {
   claim if result is some(question) {
     question.feature < features.size and is_divided(group, question.feature, question.first)
   }
 
-  if chooser.choose(features, edition, group) is some(wanted) {
+  if chooser.choose(features, lacks, group) is some(wanted) {
     question = askable(features, group, wanted)
     if candidates.divides(group, question.feature, question.first) { return question }
   }
 
-  askable(features, group, try leftovers.question(features, edition, group))
+  askable(features, group, try leftovers.question(features, lacks, group))
 }
 
 // If the question's part may be missing, this asks whether it's there instead.

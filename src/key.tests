@@ -15,14 +15,14 @@ const glossary = """
   """
 
 // Takes each species' statements with semicolons between them, and calls the species a, b, c…
-fn outline_of(descriptions: [Str], edition: Edition = :main) -> Text {
+fn outline_of(descriptions: [Str], lacks: [Lack] = []) -> Text {
   var text = copy glossary
   for at, statements in descriptions {
     text.add("species X {at}\n {statements.replace(";", "\n")}\n")
   }
 
   plants = parser.parse(text)
-  outline(plants.features, build(plants, edition, usual_limit(plants)) else panic("it's too long"))
+  outline(plants.features, build(plants, lacks, usual_limit(plants)) else panic("it's too long"))
 }
 
 fn outline(features: [Feature], key: Key) -> Text {
@@ -112,13 +112,31 @@ test "a hard feature is kept for the specimens that lack an easier one's part" {
 test "the flowerless key uses nothing that's on the flowers" {
   plants = ["colour: red; habit: herb", "colour: white; habit: herb", "colour: blue; habit: shrub"]
   expect outline_of(plants) == "colour(a, colour(b, c))"
-  expect outline_of(plants, :flowerless) == "habit(a+b, c)"
+  expect outline_of(plants, [:flowers]) == "habit(a+b, c)"
 }
 
 test "a specimen without flowers isn't taken for a species that never has any" {
   plants = ["flowers: present", "flowers: absent"]
   expect outline_of(plants) == "flowers(a, b)"
-  expect outline_of(plants, :flowerless) == "a+b"
+  expect outline_of(plants, [:flowers]) == "a+b"
+}
+
+test "a key uses nothing that's on a missing part, and doesn't ask whether that's there" {
+  petals = Lack.feature(1)
+  plants = [
+    "colour: red; pollen: smooth",
+    "colour: white; pollen: spiny",
+    "petals: absent; pollen: spiny",
+  ]
+
+  expect outline_of(plants) == "petals(colour(a, b), c)"
+  expect outline_of(plants, [petals]) == "pollen(a, b+c)"
+}
+
+test "a missing feature still says that its part is present" {
+  colour = Lack.feature(2)
+  expect outline_of(["colour: red", "colour: white", "flowers: present; petals: absent"], [colour])
+    == "petals(a+b, c)"
 }
 
 test "values that only one of some overlapping species has are split off" {

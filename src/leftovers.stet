@@ -2,7 +2,7 @@
 // finds any that are still needed once it has none to offer.
 import ./candidates { Candidate, allows, is_divided }
 import ./chooser { Question }
-import ./flora { Edition, Feature, Features, needs_flowers }
+import ./flora { Feature, Features, Lack, is_missing }
 import ./specimens { Specimen, can_have, tells_apart }
 import ./values { Allowed, Value, Values, holds, share_a_value }
 
@@ -18,9 +18,9 @@ pub spec fn is_settled(features: [Feature], group: [Candidate], at: Int) -> Bool
 }
 
 // Returns a question that can rule out a candidate, about the easiest feature that has one.
-pub fn question(features: Features, edition: Edition, group: [Candidate]) -> Question? {
+pub fn question(features: Features, lacks: [Lack], group: [Candidate]) -> Question? {
   claim if result is some(found) {
-    (edition == :main or not needs_flowers(features, found.feature))
+    not is_missing(features, lacks, found.feature)
       and found.feature < features.size
       and is_divided(group, found.feature, found.first)
       and any candidate in group { can_have(features, candidate.values, found.feature) }
@@ -28,7 +28,7 @@ pub fn question(features: Features, edition: Edition, group: [Candidate]) -> Que
 
   claim if result is none and group.size >= 2 {
     every at in 0..features.size {
-      if edition == :main or not needs_flowers(features, at) { is_settled(features, group, at) }
+      if not is_missing(features, lacks, at) { is_settled(features, group, at) }
     }
   }
 
@@ -40,7 +40,7 @@ pub fn question(features: Features, edition: Edition, group: [Candidate]) -> Que
       continue
     }
 
-    if edition.may_ask(features, at) and ruling_lead(features, group, at) is some(first) {
+    if flora.may_ask(features, lacks, at) and ruling_lead(features, group, at) is some(first) {
       best = Question { feature: at, first }
     }
   }

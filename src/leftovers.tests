@@ -11,14 +11,14 @@ const glossary = """
   """
 
 // Takes each species' statements with semicolons between them.
-fn asked_about(descriptions: [Str], edition: Edition = :main) -> Text? {
+fn asked_about(descriptions: [Str], lacks: [Lack] = []) -> Text? {
   var text = copy glossary
   for at, statements in descriptions {
     text.add("species X {at}\n {statements.replace(";", "\n")}\n")
   }
 
   plants = parser.parse(text)
-  found = try question(plants.features, edition, candidates.everyone(plants))
+  found = try question(plants.features, lacks, candidates.everyone(plants))
   plants.features[found.feature].name
 }
 
@@ -29,7 +29,7 @@ test "the easiest feature that may be used is asked about" {
   ]
 
   expect asked_about(plants) == "colour"
-  expect asked_about(plants, :flowerless) == "sap"
+  expect asked_about(plants, [:flowers]) == "sap"
 }
 
 test "numbers need a question only if they have nothing in common" {

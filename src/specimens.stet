@@ -1,21 +1,21 @@
 // What it means for a specimen to fit a description. Only claims use this.
-import ./flora { Feature, is_on, needs_flowers, present }
+import ./flora { Feature, Lack, is_lacked, is_missing, is_on, present }
 import ./values { Value, Values, holds, share_a_value }
 
 // It has a value for each feature. A value means nothing if the specimen doesn't show that feature.
 pub data Specimen {
   values: List<Value>,
-  is_complete: Bool,  // This is false if it was collected without its flowers.
+  lacks: List<Lack>,  // What it was collected without, whether or not its plant had that.
 }
 
 // Says whether the specimen has the part that a feature is on, the part which that is on, and so
-// on.
+// on, and wasn't collected without the feature or any of those.
 pub spec fn shows(features: [Feature], specimen: Specimen, at: Int) -> Bool {
   decreases max(at, 0)
-  claim if result and needs_flowers(features, at) { specimen.is_complete }
+  claim if result { not is_missing(features, specimen.lacks, at) }
 
   if not 0 <= at < features.size or specimen.values.size != features.size { return false }
-  if features[at].is_floral and not specimen.is_complete { return false }
+  if is_lacked(features, specimen.lacks, at) { return false }
   part = features[at].part else return true
   part < at and shows(features, specimen, part) and specimen.values[part] == present
 }
