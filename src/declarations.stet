@@ -30,7 +30,7 @@ pub fn Glossary.declare(edit self, keyword: Keyword, text: Str) {
 
   kind = read_kind(keyword, (details else "").trim())
   ease = read_ease(notes.filter(note => note != "floral"))
-  is_floral = notes.has("floral") or ["flower", "flowers"].any(word => syntax.same_name(name, word))
+  is_floral = notes.has("floral") or syntax.means_flowers(name)
   feature = Feature { name, kind, part: @part(place), ease, is_floral }
   @positions[unicode.name_key(name)] = @features.size
 

@@ -1,12 +1,8 @@
 // Puts the keys together under their headings.
-import ./flora { Edition, Flora }
+import unicode
+import ./flora { Edition, Feature, Flora, Lack }
 import ./key { Limit }
 import ./layout
-
-table heading(edition: Edition) -> Str {
-  :main       => "MAIN KEY\nFor complete specimens, with flowers if the species has any."
-  :flowerless => "KEY TO SPECIMENS WITHOUT FLOWERS"
-}
 
 // A key needs more couplets than its limit.
 pub data TooLong { edition: Edition }
@@ -14,19 +10,24 @@ pub data TooLong { edition: Edition }
 pub fn one_key(plants: Flora, edition: Edition, limit: Limit) -> Text {
   claim terminates
 
-  section(edition, couplets(plants, edition, limit))
+  section(plants, edition, couplets(plants, edition, limit))
 }
 
-pub fn both_keys(plants: Flora, limit: Limit) -> Text {
+pub fn all_keys(plants: Flora, limit: Limit) -> Text {
   claim terminates
 
-  complete = couplets(plants, :main, limit)
-  var flowerless = couplets(plants, :flowerless, limit)
-  if flowerless == complete {
-    flowerless = "The main key asks nothing about flowers, so use that.\n"
+  var sections = List<Text>(), first_with = Map<Text, Edition>()
+  for edition in plants.editions {
+    body = couplets(plants, edition, limit)
+    if first_with.get(body) is some(earlier) {
+      sections.push(section(plants, edition, referral(edition, earlier)))
+    } else {
+      sections.push(section(plants, edition, body))
+      first_with[body] = edition
+    }
   }
 
-  "{section(:main, complete)}\n\n{section(:flowerless, flowerless)}"
+  sections.join("\n\n")
 }
 
 fn couplets(plants: Flora, edition: Edition, limit: Limit) -> Text {
@@ -34,4 +35,34 @@ fn couplets(plants: Flora, edition: Edition, limit: Limit) -> Text {
   layout.key_text(plants, tree)
 }
 
-fn section(edition: Edition, body: Str) -> Text { "{heading(edition)}\n\n{body}" }
+// Returns what's printed in place of a key that would read just like an earlier one.
+fn referral(edition: Edition, earlier: Edition) -> Text {
+  if edition is :flowerless {
+    return "The main key asks nothing about flowers, so use that.\n"
+  }
+
+  "This is the same as the {earlier.name()} key, so use that.\n"
+}
+
+fn section(plants: Flora, edition: Edition, body: Str) -> Text {
+  "{heading(plants.features, edition)}\n\n{body}"
+}
+
+fn heading(features: [Feature], edition: Edition) -> Text {
+  match edition {
+    :main => "MAIN KEY\nFor complete specimens, with flowers if the species has any."
+    :flowerless => "KEY TO SPECIMENS WITHOUT FLOWERS"
+    :further(name, lacks) =>
+      "KEY TO {unicode.upper(name)} SPECIMENS\nFor specimens without {lacks_text(features, lacks)}."
+  }
+}
+
+fn lacks_text(features: [Feature], lacks: [Lack]) -> Text {
+  var names: List<Text> = lacks.map(lack => match lack {
+    :flowers => "flowers"
+    :feature(at) => features[at].name
+  })
+
+  last = names.pop() else panic("a further key lacks something")
+  if names.is_empty() { last } else { "{names.join(", ")} or {last}" }
+}

@@ -282,6 +282,8 @@ fn Trial.check_ending(self, names: [Text], batch: Batch) {
   }
 }
 
+const usual_editions: List<Edition> = [:main, :flowerless]
+
 fn check_key(traits: [Trait], world: World, edition: Edition) {
   page = one_key(parser.parse(world.file(traits)), edition, Int.max_value())
   everyone = world.described(traits)
@@ -335,10 +337,9 @@ fn read_only_ending(page: Str) -> Printed {
 
 test "every specimen that fits a species is led to it, and to none that rule 4 excludes" (
   world: World,
-  edition: Edition,
 ) {
   set_time_limit(120s)
-  check_key(usual_traits(), world, edition)
+  for edition in usual_editions { check_key(usual_traits(), world, edition) }
 }
 
 // Generated worlds are mostly tiny and nearly silent, so these are fuller.
@@ -375,7 +376,7 @@ test "the same holds of 500 fuller floras" {
   for seed in 0..500 {
     var rng = random.new(seed)
     world = full_world(traits, edit rng)
-    for edition in Edition.all { check_key(traits, world, edition) }
+    for edition in usual_editions { check_key(traits, world, edition) }
   }
 }
 
@@ -384,7 +385,7 @@ test "the same holds whatever parts and features are declared" (seed: Int) {
   var rng = random.new(seed)
   traits = random_traits(edit rng)
   world = full_world(traits, edit rng)
-  for edition in Edition.all { check_key(traits, world, edition) }
+  for edition in usual_editions { check_key(traits, world, edition) }
 }
 
 const meadow: [u8] = embed "../examples/meadow.flora"
@@ -399,11 +400,12 @@ test "a damaged file gives a key or a list of problems" (position: u16, new_byte
     return
   }
 
-  keys = both_keys(plants, key.usual_limit(plants))
+  keys = all_keys(plants, key.usual_limit(plants))
   for species in plants.species { expect keys.count(species.name) >= 1 }
 }
 
-test "the limit only decides whether a key is printed" (seed: Int, edition: Edition) {
+test "the limit only decides whether a key is printed" (seed: Int) {
+  edition = each(usual_editions)
   var rng = random.new(seed)
   traits = random_traits(edit rng)
   plants = parser.parse(full_world(traits, edit rng).file(traits))

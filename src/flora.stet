@@ -66,7 +66,8 @@ pub data Species {
   is_stated: List<Bool>,  // Whether a description gives those values, feature by feature.
 }
 
-pub data Flora { features: Features, species: List<Species> }
+// `editions` has the usual two keys, and then those that the file declares.
+pub data Flora { features: Features, species: List<Species>, editions: List<Edition> }
 
 // Says whether a feature is on a part, or on something that's on it.
 pub spec fn is_on(features: [Feature], at: Int, outer: Int) -> Bool {
@@ -98,13 +99,22 @@ pub fn parts_of(features: Features, at: Size) -> List<Size> {
 // Something that a specimen was collected without: everything floral, or one part or feature.
 pub type Lack = flowers | feature(at: Size)
 
-// The main key is for complete specimens. The other is for those that aren't in flower.
-pub type Edition = main | flowerless
+// The main key is for complete specimens, and the flowerless key for those that aren't in flower.
+pub type Edition = main | flowerless | further(name: Text, lacks: List<Lack>)
+
+pub fn Edition.name(self) -> Text {
+  match self {
+    :main => "main"
+    :flowerless => "flowerless"
+    :further(name, _) => name
+  }
+}
 
 pub fn Edition.lacks(self) -> List<Lack> {
   match self {
     :main => []
     :flowerless => [:flowers]
+    :further(_, lacks) => lacks
   }
 }
 

@@ -12,7 +12,7 @@ import ./parser
 // Turns plant descriptions into a numbered identification key.
 data Options {
   file: cli.FileOrDash?,  // the descriptions, or else standard input
-  only: Edition?,         // print just the main key, or just the one for specimens without flowers
+  only: UsualEdition?,    // print just the main key, or just the one for specimens without flowers
   // refuse a longer key; the default is 10000, or 10 per species if more
   max_couplets: MaxCouplets?,
 }
@@ -20,6 +20,8 @@ data Options {
 Options is cli.Cli {
   file as "FILE", only as "--only", max_couplets as "--max-couplets N"
 }
+
+type UsualEdition = main | flowerless
 
 data MaxCouplets { limit: key.Limit }
 
@@ -51,7 +53,7 @@ fn report_error(exit_code: u8, message: Str) -> u8 {
 }
 
 fn report_too_long(edition: Edition, limit: key.Limit) -> u8 {
-  io.print_error("florakey: the {edition.name} key needs more than {limit} couplets\n{advice}")
+  io.print_error("florakey: the {edition.name()} key needs more than {limit} couplets\n{advice}")
   4
 }
 
@@ -73,9 +75,9 @@ fn main() -> u8 {
 
   limit = options.max_couplets?.limit else key.usual_limit(plants)
   output = (if options.only is some(edition) {
-    document.one_key(plants, edition, limit)
+    document.one_key(plants, if edition is :main { :main } else { :flowerless }, limit)
   } else {
-    document.both_keys(plants, limit)
+    document.all_keys(plants, limit)
   }) catch too_long {
     return report_too_long(too_long.edition, limit)
   }

@@ -224,16 +224,15 @@ fn unrelated_genera(genera: Size) -> Text {
   text
 }
 
-fn expect_too_long(run: CommandResult, edition: Edition, limit: Int) {
+fn expect_too_long(run: CommandResult, name: Str, limit: Int) {
   expect run.exit_code == 4
   expect run.stdout == ""
-  expect run.stderr.lines()[0]
-    == "florakey: the {edition.name} key needs more than {limit} couplets"
+  expect run.stderr.lines()[0] == "florakey: the {name} key needs more than {limit} couplets"
 }
 
 test "a key that runs away isn't printed" with scenarios {
   set_time_limit(120s)
-  with_tool(() => expect_too_long(run_command("", input: unrelated_genera(14)), :main, 10_000))
+  with_tool(() => expect_too_long(run_command("", input: unrelated_genera(14)), "main", 10_000))
 }
 
 test "mistakes are reported before a key is found to be too long" with scenarios {
@@ -289,11 +288,11 @@ test "a key with exactly the limit is printed, and one that isn't asked for isn'
 
 test "each key is counted by itself, and neither is printed if one is too long" with scenarios {
   with_tool(() => {
-    expect_too_long(run_command("--max-couplets 1", input: three_violets), :main, 1)
-    expect_too_long(run_command("--max-couplets 2", input: three_violets), :flowerless, 2)
+    expect_too_long(run_command("--max-couplets 1", input: three_violets), "main", 1)
+    expect_too_long(run_command("--max-couplets 2", input: three_violets), "flowerless", 2)
     expect_too_long(
       run_command("--max-couplets 1 --only flowerless", input: three_violets),
-      :flowerless,
+      "flowerless",
       1,
     )
     expect run_command("--max-couplets 3", input: three_violets)
@@ -319,4 +318,107 @@ test "the limit is any whole number of 1 or more" with scenarios {
       expect run.exit_code == 2 and run.stdout == ""
     }
   })
+}
+
+const cranesbills = """
+  part leaves on plant (easy)
+  part flowers on plant (easy)
+  part petals on flowers (easy)
+  part fruits on plant (easy)
+  feature petal colour on petals (easy): pink, blue
+  measure petal length on petals (easy): mm
+  measure beak length on fruits (easy): mm
+  feature leaf surface on leaves: glossy, dull
+  genus Geranium
+    leaf surface: dull
+    petal colour: pink
+  species Geranium lucidum
+    leaf surface: glossy
+    petal length: 8-10
+    beak length: 8-12
+  species Geranium molle
+    petal length: 4-6
+    beak length: 5-8
+  species Geranium pratense
+    petal colour: blue
+    petal length: 16-24
+    beak length: 24-29
+
+  """
+
+const further_keys = "key sterile without flowers, fruits\nkey flowering without fruits\n"
+
+const usual_cranesbill_keys = main_heading + """
+  1a.     Petal colour: pink ......................... 2
+  1b.     Petal colour: blue ......................... Geranium pratense
+
+  2a (1). Petal length: less than 7 mm ............... Geranium molle
+  2b.     Petal length: at least 7 mm ................ Geranium lucidum
+
+
+  KEY TO SPECIMENS WITHOUT FLOWERS
+
+  1a.     Beak length: less than 20 mm ............... 2
+  1b.     Beak length: at least 20 mm ................ Geranium pratense
+
+  2a (1). Leaf surface: glossy ....................... Geranium lucidum
+  2b.     Leaf surface: dull ......................... Geranium molle
+
+  """
+
+const sterile_key = """
+  KEY TO STERILE SPECIMENS
+  For specimens without flowers or fruits.
+
+  1a. Leaf surface: glossy ....................... Geranium lucidum
+  1b. Leaf surface: dull ......................... Geranium molle
+                                                or Geranium pratense
+
+  """
+
+const flowering_heading = "KEY TO FLOWERING SPECIMENS\nFor specimens without fruits.\n\n"
+
+test "further keys are printed after the usual two" with scenarios {
+  flowering_key = flowering_heading + "This is the same as the main key, so use that.\n"
+  with_tool(() => {
+    expect run_command("", input: cranesbills + further_keys)
+      == CommandResult { stdout: "{usual_cranesbill_keys}\n\n{sterile_key}\n\n{flowering_key}" }
+  })
+}
+
+test "a further key names the first that it's the same as" with scenarios {
+  keys = """
+    key Sterile without flowers, fruits
+    key bare without FRUITS, Petal Colour, flower
+    key früh without petals
+    key late without petal length, beak length, petals
+    """
+
+  with_tool(() => {
+    printed = run_command("", input: cranesbills + keys).stdout
+    expect printed.split_text("\n\n\n").list()[3..] == [
+      "KEY TO BARE SPECIMENS\nFor specimens without fruits, petal colour or flowers.\n\n"
+        + "This is the same as the Sterile key, so use that.",
+      "KEY TO FRÜH SPECIMENS\nFor specimens without petals.\n\n"
+        + "This is the same as the flowerless key, so use that.",
+      "KEY TO LATE SPECIMENS\nFor specimens without petal length, beak length or petals.\n\n"
+        + "This is the same as the Sterile key, so use that.\n",
+    ]
+  })
+}
+
+test "a key that lists something undeclared is a mistake" with scenarios {
+  with_tool(() => {
+    expect run_command("", input: cranesbills + "key bare without leaves, stipules")
+      == CommandResult {
+        exit_code: 1,
+        stderr: "standard input:23: no part or feature called 'stipules' has been declared\n",
+      }
+  })
+}
+
+test "the first further key that's too long is named" with scenarios {
+  keys = "\nkey cut without habit\nkey faded without flower colour\nkey grey without flower colour"
+  descriptions = three_violets.replace("on flowers", "on plant") + keys
+  with_tool(() => expect_too_long(run_command("--max-couplets 2", input: descriptions), "faded", 2))
 }

@@ -2,7 +2,8 @@
 import unicode
 import ./declarations { Glossary, Keyword }
 import ./descriptions { Description, Statement }
-import ./flora { Flora, Species }
+import ./editions
+import ./flora { Edition, Flora, Species }
 import ./statements
 import ./syntax { Mistake }
 
@@ -19,6 +20,7 @@ data Entry { name: Text, genus: Size?, description: Description = Map() }
 
 type Parser {
   glossary: Glossary = Glossary.new(),
+  editions: List<Edition> = [:main, :flowerless],
   entries: List<Entry> = [],
   positions: Map<Text, Size> = Map(),
   is_in_entry: Bool = false,
@@ -56,7 +58,7 @@ pub fn parse(input: [u8]) -> Flora {
     fail Invalid { problems: [Problem { line: 1, message: "the file describes no species" }] }
   }
 
-  Flora { features: parser.glossary.features, species }
+  Flora { features: parser.glossary.features, species, editions: parser.editions }
 }
 
 fn is_indented(line: [u8]) -> Bool { line.starts_with(" ") or line.starts_with("\t") }
@@ -85,12 +87,17 @@ fn Parser.read_line(edit self, number: Int, line: [u8]) {
   @is_in_entry = word == "genus" or word == "species"
   if word == "genus" { return @add_genus(rest) }
   if word == "species" { return @add_species(rest) }
+  if syntax.same_name(word, "key") { return @add_edition(rest) }
 
   keyword = Keyword.from_name(word) else fail Mistake {
-    message: "expected part, feature, count, measure, genus or species, or an indented line",
+    message: "expected part, feature, count, measure, key, genus or species, or an indented line",
   }
 
   @glossary.declare(keyword, rest)
+}
+
+fn Parser.add_edition(edit self, text: Str) {
+  @editions.push(editions.read_declaration(@glossary.features, @editions, text))
 }
 
 fn Parser.add_genus(edit self, name: Str) {

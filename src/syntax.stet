@@ -9,6 +9,8 @@ pub fn tidy(text: Str) -> Text { unicode.words(text).join(" ") }
 
 pub fn same_name(a: Str, b: Str) -> Bool { unicode.name_key(a) == unicode.name_key(b) }
 
+pub fn means_flowers(name: Str) -> Bool { same_name(name, "flower") or same_name(name, "flowers") }
+
 // Splits tidy text such as "red, pink, or white" at its commas. A comma only counts if a space
 // follows it, so that "1,500" isn't read as two numbers.
 pub fn comma_items(text: Str) -> List<Text> {
