@@ -1,7 +1,7 @@
-// Reads the lines that declare further keys, such as
+// Works out which key is meant by the options, or by a line that declares one, such as
 //
 //     key sterile without flowers, fruits
-import ./flora { Edition, Feature, Lack }
+import ./flora { Edition, Feature, Flora, Lack }
 import ./syntax { Mistake }
 
 // `text` is the rest of the line after the keyword, and the lists have what's declared above it.
@@ -21,6 +21,18 @@ pub fn read_declaration(features: [Feature], earlier: [Edition], text: Str) -> E
   things = words[2..].join(" ").split(',').map(syntax.tidy)
   if things.has("") { fail malformed }
   :further(name, with_lacks(features, [], things))
+}
+
+// Returns the one key that `--only` and `--without` ask for, or none if neither is given.
+pub fn chosen(plants: Flora, only: Str?, without: [Text]) -> Edition? {
+  if only is none and without.is_empty() { return none }
+
+  name = only else "main"
+  edition = find(plants.editions, name)
+    else fail Mistake { message: "no key called '{name}' has been declared" }
+
+  if without.is_empty() { return edition }
+  :further("incomplete", with_lacks(plants.features, edition.lacks(), without.map(syntax.tidy)))
 }
 
 fn find(editions: [Edition], name: Str) -> Edition? {

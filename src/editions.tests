@@ -72,3 +72,9 @@ test "a statement can't follow a key" {
   expect problem_in("genus B\nkey young without fruits\n fruits: absent")
     == "7: an indented line belongs below a genus or a species"
 }
+
+test "--without takes any name that can be declared, however it's spaced" {
+  plants = parser.parse(glossary + "count hairs, long on plant" + species)
+  expect chosen(plants, none, [" Stem  or trunk", "hairs, long"])
+    == :further("incomplete", [:feature(3), :feature(4)])
+}

@@ -1,10 +1,11 @@
-// florakey [--only main|flowerless] [--max-couplets N] [FILE]
+// florakey [--only NAME] [--without NAME]... [--max-couplets N] [FILE]
 //
 // Reads descriptions from the file, or from standard input, and prints their keys.
 import cli
 import io
 import system
 import ./document
+import ./editions
 import ./flora { Edition }
 import ./key
 import ./parser
@@ -12,16 +13,18 @@ import ./parser
 // Turns plant descriptions into a numbered identification key.
 data Options {
   file: cli.FileOrDash?,  // the descriptions, or else standard input
-  only: UsualEdition?,    // print just the main key, or just the one for specimens without flowers
+  only: Text?,            // print just this key: main, flowerless or one that's declared
+  without: List<Text>,    // print just a key that does without this part or feature
   // refuse a longer key; the default is 10000, or 10 per species if more
   max_couplets: MaxCouplets?,
 }
 
 Options is cli.Cli {
-  file as "FILE", only as "--only", max_couplets as "--max-couplets N"
+  file as "FILE",
+  only as "--only NAME",
+  without as "--without NAME",
+  max_couplets as "--max-couplets N"
 }
-
-type UsualEdition = main | flowerless
 
 data MaxCouplets { limit: key.Limit }
 
@@ -43,7 +46,7 @@ MaxCouplets is FromText {
 const advice = """
   A species is keyed out on both sides of each feature that's unknown for it, or in which it varies.
   Describe a few features with states for every genus, including some that need no flowers.
-  --only main or --only flowerless makes just one of the keys.
+  --only NAME makes just one of the keys, such as main or flowerless.
   --max-couplets N allows a key to have N couplets.
   """
 
@@ -73,9 +76,13 @@ fn main() -> u8 {
     return 1
   }
 
+  chosen = editions.chosen(plants, options.only, options.without) catch mistake {
+    return report_error(2, "florakey: {mistake.message}")
+  }
+
   limit = options.max_couplets?.limit else key.usual_limit(plants)
-  output = (if options.only is some(edition) {
-    document.one_key(plants, if edition is :main { :main } else { :flowerless }, limit)
+  output = (if chosen is some(edition) {
+    document.one_key(plants, edition, limit)
   } else {
     document.all_keys(plants, limit)
   }) catch too_long {

@@ -422,3 +422,89 @@ test "the first further key that's too long is named" with scenarios {
   descriptions = three_violets.replace("on flowers", "on plant") + keys
   with_tool(() => expect_too_long(run_command("--max-couplets 2", input: descriptions), "faded", 2))
 }
+
+test "a further key can be printed alone, and then in full" with scenarios {
+  input = cranesbills + further_keys
+  with_tool(() => {
+    expect run_command("--only Sterile", input: input) == CommandResult { stdout: sterile_key }
+    expect run_command("--only flowering", input: input)
+      == CommandResult { stdout: flowering_heading + main_couplets(input) }
+  })
+}
+
+test "--without adds to what the chosen key lacks" with scenarios {
+  options = each(
+    "--without flower --without Fruits",
+    "--only MAIN --without flowers --without fruits --without flowers",
+    "--without fruits --only flowerless",
+    "--only sterile --without fruits",
+  )
+
+  with_tool(() => {
+    expect run_command(options, input: cranesbills + further_keys)
+      == CommandResult { stdout: sterile_key.replace("STERILE", "INCOMPLETE") }
+  })
+}
+
+test "a missing part takes what's declared on it later, and drops no species" with scenarios {
+  descriptions = """
+    part leaves on plant (easy)
+    part fruits on plant (easy)
+    key young without fruits
+    feature fruit kind on fruits (easy): berry, capsule
+    feature leaf division on leaves (hard): simple, pinnate
+    genus Pteridium
+    species Pteridium aquilinum
+      fruits: absent
+      leaf division: pinnate
+    genus Sambucus
+    species Sambucus nigra
+      fruit kind: berry
+      leaf division: pinnate
+    genus Viola
+    species Viola odorata
+      fruit kind: capsule
+      leaf division: simple
+    """
+
+  young_key = """
+    KEY TO YOUNG SPECIMENS
+    For specimens without fruits.
+
+    1a. Leaf division: simple ...................... Viola odorata
+    1b. Leaf division: pinnate ..................... Pteridium aquilinum
+                                                  or Sambucus nigra
+
+    """
+
+  with_tool(() => {
+    expect run_command("--only young", input: descriptions) == CommandResult { stdout: young_key }
+  })
+}
+
+test "an unknown name is a wrong option, which is reported after any mistakes" with scenarios {
+  (options, message) = each(
+    ("--only sterile", "no key called 'sterile' has been declared"),
+    ("--only incomplete --without petals", "no key called 'incomplete' has been declared"),
+    ("--without stipules", "no part or feature called 'stipules' has been declared"),
+    ("--without petals --without plant", "'plant' means the whole plant, and can't be missing"),
+  )
+
+  with_tool(() => {
+    expect run_command("{options} violets")
+      == CommandResult { exit_code: 2, stderr: "florakey: {message}\n" }
+    expect run_command("{options} bad") == run_command("bad")
+  })
+}
+
+test "the incomplete key has a limit too, and is counted by itself" with scenarios {
+  with_tool(() => {
+    expect_too_long(
+      run_command("--max-couplets 2 --without flowers", input: three_violets),
+      "incomplete",
+      2,
+    )
+
+    expect run_command("--max-couplets 2 --without habit", input: three_violets).exit_code == 0
+  })
+}
