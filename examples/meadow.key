@@ -48,6 +48,7 @@ KEY TO SPECIMENS WITHOUT FLOWERS
 
 3a (2).   Leaf shape: heart-shaped ................... Viola reichenbachiana
                                                     or Viola riviniana
+                                                    (differ in: petal length)
 3b.       Leaf shape: lance-shaped ................... 4
 
 4a (3).   Leaf arrangement: alternate ................ Ranunculus flammula
@@ -56,6 +57,7 @@ KEY TO SPECIMENS WITHOUT FLOWERS
 5a (4).   Height: more than 60 cm .................... Stellaria graminea
 5b.       Height: at most 60 cm ...................... Stellaria graminea
                                                     or Stellaria holostea
+                                                    (differ in: petal length)
 
 6a (2).   Leaf shape: deeply lobed ................... 7
 6b.       Leaf shape: fern-like ...................... Pteridium aquilinum

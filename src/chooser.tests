@@ -115,8 +115,8 @@ fn after_lead(plants: [Plant], at: Size, lead: Values) -> List<Plant> {
 
 fn check_couplets(tree: Key, plants: [Plant]) {
   match tree {
-    :ending(named) => {
-      expect named == plants.map(plant => plant.species)
+    :ending(ending) => {
+      expect ending.species == plants.map(plant => plant.species)
       for at, scale in Scale.all {
         expect not has_a_gap(described(plants, at))
         expect worth_splitting(scale, described(plants, at)) == []

@@ -171,7 +171,16 @@ fn World.file(self, traits: [Trait]) -> Text {
 fn statements(own: Written) -> Text { own.map((name, phrase) => "  {name}: {phrase}\n").join("") }
 
 // A lead as it's printed. `to` holds a couplet's number, or names.
-data Printed { words: Text, to: List<Text> }
+data Printed { words: Text, to: List<Text>, differences: Text = "" }
+
+fn Printed.add_to_ending(edit self, line: Str) {
+  expect @differences == ""
+  if line.strip_prefix("(differ in: ") is some(listed) {
+    @differences = listed.trim_suffix(")")
+  } else {
+    @to.push(line.trim_prefix("or "))
+  }
+}
 
 // Returns the leads in order, having checked their labels.
 fn read_leads(page: Str) -> List<Printed> {
@@ -187,7 +196,7 @@ fn read_leads(page: Str) -> List<Printed> {
 
     edit lead = leads[leads.size - 1]
     if not lead.to.is_empty() {
-      lead.to.push(rest.trim_prefix("or "))
+      lead.add_to_ending(rest)
       continue
     }
 
@@ -331,8 +340,12 @@ fn check_key(traits: [Trait], world: World, edition: Edition) {
 
 // Reads the names from a key that has no couplets.
 fn read_only_ending(page: Str) -> Printed {
-  lines = page.lines().filter(line => line.starts_with("  "))
-  Printed { words: "", to: lines.map(line => "{line.trim().trim_prefix("or ")}") }
+  var ending = Printed { words: "", to: [] }
+  for line in page.lines() {
+    if line.starts_with("  ") { ending.add_to_ending(line.trim()) }
+  }
+
+  ending
 }
 
 test "every specimen that fits a species is led to it, and to none that rule 4 excludes" (

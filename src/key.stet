@@ -3,21 +3,25 @@ import ./candidates {
   Candidate, Contrast, breadth, is_decisive, is_divided, is_possible, rules_something_out,
 }
 import ./chooser { Question }
+import ./differences
 import ./flora { Feature, Features, Flora, Lack, is_missing, present }
 import ./leftovers
 import ./specimens { Specimen, fits, shows, tells_apart }
 import ./values { Range, Value, Values, holds }
 
-pub type Key = ending(species: List<Size>) | couplet(feature: Size, first: Lead, second: Lead)
+pub type Key = ending(Ending) | couplet(feature: Size, first: Lead, second: Lead)
+
+// `differences` has the missing features that would tell some of these species apart.
+pub data Ending { species: List<Size>, differences: List<Size> }
 
 // One of a couplet's two choices: a specimen that has one of these values goes on to `next`.
 pub data Lead { values: Values, next: Key }
 
-// Follows the key as a person would, and returns the species at the ending. It's none unless they
+// Follows the key as a person would, and returns the ending that they reach. It's none unless they
 // can see each feature that's asked about, and find just one of the two leads true.
-pub spec fn ending_for(features: [Feature], key: Key, specimen: Specimen) -> List<Size>? {
+pub spec fn ending_for(features: [Feature], key: Key, specimen: Specimen) -> Ending? {
   match key {
-    :ending(named) => named
+    :ending(ending) => ending
     :couplet(at, first, second) => {
       if not shows(features, specimen, at) { return none }
       match (holds(first.values, specimen.values[at]), holds(second.values, specimen.values[at])) {
@@ -30,14 +34,14 @@ pub spec fn ending_for(features: [Feature], key: Key, specimen: Specimen) -> Lis
 }
 
 pub spec fn identifies(features: [Feature], key: Key, specimen: Specimen, species: Size) -> Bool {
-  ending_for(features, key, specimen) is some(named) and named.has(species)
+  ending_for(features, key, specimen) is some(ending) and ending.species.has(species)
 }
 
 spec fn lists_together(features: [Feature], key: Key, contrast: Contrast) -> Bool {
   contrast.one != contrast.other
-    and ending_for(features, key, contrast.specimen) is some(named)
-    and named.has(contrast.one)
-    and named.has(contrast.other)
+    and ending_for(features, key, contrast.specimen) is some(ending)
+    and ending.species.has(contrast.one)
+    and ending.species.has(contrast.other)
 }
 
 // Says whether all that's missing from the specimen is missing from the key too.
@@ -57,8 +61,8 @@ pub spec fn couplet_count(key: Key) -> Int {
 // Says whether this is the key that asks every question there is to ask, with no limit.
 spec fn is_whole(features: Features, lacks: [Lack], group: [Candidate], key: Key) -> Bool {
   match key {
-    :ending(named) =>
-      next_question(features, lacks, group) is none and named == group.map(each => each.species)
+    :ending(ending) => next_question(features, lacks, group) is none
+      and ending == ending_with(features, lacks, group)
     :couplet(at, first, second) => {
       question = next_question(features, lacks, group) else return false
       one = branch(features, group, question.feature, question.first)
@@ -154,7 +158,7 @@ fn grow(features: Features, lacks: [Lack], take group: List<Candidate>, edit roo
   }
 
   question =
-    next_question(features, lacks, group) else return :ending(group.map(each => each.species))
+    next_question(features, lacks, group) else return :ending(ending_with(features, lacks, group))
   if room == 0 { return none }
   room -= 1
 
@@ -169,6 +173,13 @@ fn grow(features: Features, lacks: [Lack], take group: List<Candidate>, edit roo
     Lead { values: first.values, next: try grow(features, lacks, take first.group, edit room) },
     Lead { values: second.values, next: try grow(features, lacks, take second.group, edit room) },
   )
+}
+
+fn ending_with(features: Features, lacks: [Lack], group: [Candidate]) -> Ending {
+  Ending {
+    species: group.map(each => each.species),
+    differences: differences.among(features, lacks, group),
+  }
 }
 
 // A question that ruled nothing out would be asked again and again, so the chooser's is checked.

@@ -5,7 +5,7 @@
 import unicode
 import unicode/wrapping
 import ./flora { Feature, Flora }
-import ./key { Key }
+import ./key { Ending, Key }
 import ./numbering { Choice, Couplet }
 import ./wording
 
@@ -15,8 +15,8 @@ const dotted_width = 44
 
 pub fn key_text(plants: Flora, tree: Key) -> Text {
   page = numbering.page_for(plants.features, tree)
-  if page.start is :ending(species) {
-    names = sorted_names(plants, species).join("\n  or ")
+  if page.start is :ending(ending) {
+    names = ending_text(plants, ending, or_column: 2)
     return "No choices are needed or possible. The specimen is:\n  {names}\n"
   }
 
@@ -25,8 +25,14 @@ pub fn key_text(plants: Flora, tree: Key) -> Text {
   page.couplets.map(couplet => couplet_text(plants, couplet, label_width)).join("\n")
 }
 
-fn sorted_names(plants: Flora, species: [Size]) -> List<Text> {
-  species.map(at => plants.species[at].name).sorted()
+// Every line but the first starts in the column of the "or".
+fn ending_text(plants: Flora, ending: Ending, or_column: Int) -> Text {
+  new_line = "\n{" ".repeat(or_column)}"
+  names = ending.species.map(at => plants.species[at].name).sorted().join("{new_line}or ")
+  if ending.differences.is_empty() { return names }
+
+  differences = ending.differences.map(at => plants.features[at].name).join(", ")
+  "{names}{new_line}(differ in: {differences})"
 }
 
 fn first_label(couplet: Couplet) -> Text {
@@ -48,8 +54,8 @@ fn row_text(plants: Flora, label: Str, feature: Feature, choice: Choice) -> Text
   dots = ".".repeat(max(dotted_width - last_width - 1, 3))
   destination = match choice.next {
     :couplet(number) => "{number}"
-    :ending(species) =>
-      sorted_names(plants, species).join("\n{indent}{"or".pad_start(dotted_width)} ")
+    :ending(ending) =>
+      ending_text(plants, ending, or_column: indent.size + dotted_width - "or".size)
   }
 
   "{label} {lines.join("\n{indent}")} {dots} {destination}\n"

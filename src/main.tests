@@ -26,6 +26,7 @@ const flowerless_key = """
   No choices are needed or possible. The specimen is:
     Viola lutea
     or Viola odorata
+    (differ in: petal colour)
 
   """
 
@@ -373,6 +374,7 @@ const sterile_key = """
   1a. Leaf surface: glossy ....................... Geranium lucidum
   1b. Leaf surface: dull ......................... Geranium molle
                                                 or Geranium pratense
+                                                (differ in: petal colour, petal length, beak length)
 
   """
 
@@ -474,6 +476,7 @@ test "a missing part takes what's declared on it later, and drops no species" wi
     1a. Leaf division: simple ...................... Viola odorata
     1b. Leaf division: pinnate ..................... Pteridium aquilinum
                                                   or Sambucus nigra
+                                                  (differ in: fruits)
 
     """
 
@@ -506,5 +509,109 @@ test "the incomplete key has a limit too, and is counted by itself" with scenari
     )
 
     expect run_command("--max-couplets 2 --without habit", input: three_violets).exit_code == 0
+  })
+}
+
+test "a species doesn't count toward a difference once a lead has ruled out its part"
+    with scenarios {
+  descriptions = """
+    part flowers on plant (easy)
+    part petals on flowers (easy)
+    feature petal colour on petals (easy): white, pink
+    genus Sagina
+    species Sagina alba
+      petals: present or absent
+      petal colour: white
+    species Sagina apetala
+      flowers: present
+      petals: absent
+    species Sagina rosea
+      petals: present or absent
+      petal colour: pink
+    species Sagina saginoides
+      petal colour: white
+    """
+
+  expected = """
+    KEY TO INCOMPLETE SPECIMENS
+    For specimens without petal colour.
+
+    1a. Petals present ............................. Sagina alba
+                                                  or Sagina rosea
+                                                  or Sagina saginoides
+                                                  (differ in: petal colour)
+    1b. Petals absent .............................. Sagina alba
+                                                  or Sagina apetala
+                                                  or Sagina rosea
+
+    """
+
+  with_tool(() => {
+    expect run_command("--without 'Petal Colour'", input: descriptions)
+      == CommandResult { stdout: expected }
+  })
+}
+
+const willows = """
+  part catkins on plant (easy, floral)
+  part fruits on plant (easy)
+  part leaves on plant (easy)
+  count stamens on catkins
+  feature capsule hairs on fruits: hairy, hairless
+  measure leaf length on leaves (easy): cm
+  measure catkin length on catkins (easy): cm
+  genus Salix
+  species Salix alba
+    stamens: 2
+    capsule hairs: hairless
+    leaf length: 5-10
+    catkin length: 3-6
+  species Salix triandra
+    stamens: 3
+    leaf length: 4-15
+    catkin length: 3-7
+  species Salix viminalis
+    stamens: 2
+    capsule hairs: hairy
+    leaf length: 16-25
+  """
+
+test "the flowerless key says what to look for next" with scenarios {
+  expected = """
+    KEY TO SPECIMENS WITHOUT FLOWERS
+
+    1a.     Leaf length: less than 15.5 cm ............. 2
+    1b.     Leaf length: at least 15.5 cm .............. Salix viminalis
+
+    2a (1). Leaf length: less than 5 cm or more than
+            10 cm ...................................... Salix triandra
+    2b.     Leaf length: at least 5 cm and at most
+            10 cm ...................................... Salix alba
+                                                      or Salix triandra
+                                                      (differ in: stamens)
+
+    """
+
+  with_tool(() => {
+    expect run_command("--only flowerless", input: willows) == CommandResult { stdout: expected }
+  })
+}
+
+test "so does a key with no choices" with scenarios {
+  options = "--only flowerless --without leaves --without fruits --without LEAVES"
+  expected = """
+    KEY TO INCOMPLETE SPECIMENS
+    For specimens without flowers, leaves or fruits.
+
+    No choices are needed or possible. The specimen is:
+      Salix alba
+      or Salix triandra
+      or Salix viminalis
+      (differ in: stamens, capsule hairs, leaf length)
+
+    """
+
+  with_tool(() => {
+    expect run_command(options, input: willows) == CommandResult { stdout: expected }
   })
 }

@@ -1,13 +1,13 @@
 // Turns a tree of choices into the numbered couplets that are printed.
 import ./flora { Feature }
-import ./key { Key }
+import ./key { Ending, Key }
 import ./phrases { Phrase, is_true_of }
 import ./specimens { Specimen, shows }
 import ./values { Value, holds }
 
 part proofs/numbering
 
-pub type Destination = couplet(number: Size) | ending(species: List<Size>)
+pub type Destination = couplet(number: Size) | ending(Ending)
 
 pub data Choice { phrases: List<Phrase>, next: Destination }
 
@@ -17,20 +17,20 @@ pub data Couplet { number: Size, from: Size?, feature: Size, first: Choice, seco
 // `start` is an ending only if there are no couplets.
 pub data Page { start: Destination, couplets: List<Couplet> }
 
-// Follows the couplets as a person would, and returns the species at the ending. Each number has to
-// be found further down the page, in its place and marked with where they came from. They have to
-// be able to see the feature, and find just one of the two leads true.
+// Follows the couplets as a person would, and returns the ending that they reach. Each number has
+// to be found further down the page, in its place and marked with where they came from. They have
+// to be able to see the feature, and find just one of the two leads true.
 pub spec fn follow(
   features: [Feature],
   couplets: [Couplet],
   specimen: Specimen,
   from: Size?,
   to: Destination,
-) -> List<Size>? {
+) -> Ending? {
   decreases max(couplets.size - (from else 0), 0)
 
   match to {
-    :ending(named) => named
+    :ending(ending) => ending
     :couplet(number) => {
       if not (from else 0) < number <= couplets.size { return none }
       couplet = couplets[number - 1]
@@ -92,16 +92,17 @@ fn add_couplets(
   }
 
   match tree {
-    :ending(species) => :ending(species)
+    :ending(ending) => :ending(ending)
     :couplet(feature, first, second) => {
       number = couplets.size + 1
       kind = features[feature].kind
+      unset = Destination.ending(Ending { species: [], differences: [] })
       couplets.push(Couplet {
         number,
         from,
         feature,
-        first: Choice { phrases: phrases.for_lead(kind, first.values), next: :ending([]) },
-        second: Choice { phrases: phrases.for_lead(kind, second.values), next: :ending([]) },
+        first: Choice { phrases: phrases.for_lead(kind, first.values), next: unset },
+        second: Choice { phrases: phrases.for_lead(kind, second.values), next: unset },
       })
 
       after_first = add_couplets(edit couplets, features, first.next, from: number)

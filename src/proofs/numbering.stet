@@ -4,7 +4,7 @@ part of numbering
 // Says whether the couplets from a destination onward are a copy of the tree.
 spec fn stands_for(couplets: [Couplet], from: Size?, to: Destination, tree: Key) -> Bool {
   match tree {
-    :ending(species) => to is :ending(named) and named == species
+    :ending(ending) => to is :ending(copied) and copied == ending
     :couplet(feature, first, second) => {
       :couplet(number) = to else return false
       if not (from else 0) < number <= couplets.size { return false }
