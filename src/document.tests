@@ -1,6 +1,7 @@
 // A model of the spec. It writes out small floras, and then follows each printed key with every
 // specimen, as a botanist would. It shares nothing with the code but the text that goes in and out.
 import random
+import ./editions
 import ./parser
 
 table Sort | keyword: Str | details: Str {
@@ -37,6 +38,11 @@ fn Trait.is_floral(self, traits: [Trait]) -> Bool {
     other => (other.name == @name or @parts.has(other.name))
       and (other.is_marked_floral or other.name == "flowers")
   )
+}
+
+fn Trait.is_missing(self, traits: [Trait], lacked: [Text]) -> Bool {
+  lacked.any(name => name == @name or @parts.has(name))
+    or (lacked.has("flowers") and @is_floral(traits))
 }
 
 // With few traits and few phrases, species often overlap.
@@ -291,15 +297,44 @@ fn Trial.check_ending(self, names: [Text], batch: Batch) {
   }
 }
 
-const usual_editions: List<Edition> = [:main, :flowerless]
+// Returns what an ending should say that its species differ in. `arrived` has each one's specimens
+// that get there, and so knows which of the visible parts the leads above have ruled out.
+fn Trial.differences(self, traits: [Trait], arrived: Map<Text, Batch>) -> Text {
+  missing = traits.filter(feature => not @visible.has(feature))
+  differing = missing.filter(feature => {
+    parts = traits.filter(part => feature.parts.has(part.name))
+    counted = @everyone.filter(species => {
+      batch = arrived.get(species.name) else return false
+      parts.all(part => {
+        seen = batch.get(part.name) else return species.allows(traits, part, "present")
+        seen.has("present")
+      })
+    })
 
-fn check_key(traits: [Trait], world: World, edition: Edition) {
-  page = one_key(parser.parse(world.file(traits)), edition, Int.max_value())
+    possible = observations(feature.sort, counted.filter_map(species => species.says(feature)))
+    allowed = counted.map(species => possible.filter(seen => species.allows(traits, feature, seen)))
+    allowed.any(one => allowed.any(other => not one.any(seen => other.has(seen))))
+  })
+
+  differing.map(feature => feature.name).join(", ")
+}
+
+// Returns the key that these options ask for.
+fn edition_for(plants: Flora, only: Str, without: [Text]) -> Edition {
+  editions.chosen(plants, only, without) else panic("a key was named")
+}
+
+const usual_keys = ["main", "flowerless"]
+
+fn check_key(traits: [Trait], world: World, only: Str, without: [Text] = []) {
+  plants = parser.parse(world.file(traits))
+  page = one_key(plants, edition_for(plants, only, without), Int.max_value())
   everyone = world.described(traits)
   has_couplets = not page.contains("No choices")
   leads = if has_couplets { read_leads(page) } else { [read_only_ending(page)] }
 
-  visible = traits.filter(feature => edition is :main or not feature.is_floral(traits))
+  lacked: List<Text> = if only == "flowerless" { without + ["flowers"] } else { without }
+  visible = traits.filter(feature => not feature.is_missing(traits, lacked))
   readings = leads.map(lead => lead.reading())
   all_specimens = Map.of(visible, feature => {
     printed = readings.filter(reading => reading.0 == feature.name).map(reading => reading.1)
@@ -321,20 +356,21 @@ fn check_key(traits: [Trait], world: World, edition: Edition) {
   )
 
   trial = Trial { leads, visible, everyone, specimens }
-  var reached = Set<(Int, Text)>()
+  var reached = List.filled(leads.size, Map<Text, Batch>())
   for name, batch in specimens {
     var arrivals = List<(Int, Batch)>()
     if has_couplets { trial.follow(1, batch, edit arrivals) } else { arrivals.push((0, batch)) }
     for (ending, arrived) in arrivals {
       expect leads[ending].to.has(name)
-      reached.add((ending, name))
+      reached[ending][name] = arrived
       trial.check_ending(leads[ending].to, arrived)
     }
   }
 
-  // No name is printed where none of that species' specimens could arrive.
   for at, lead in leads {
-    for name in lead.to { expect name.to_int() is not none or reached.has((at, name)) }
+    // No name is printed where none of that species' specimens could arrive.
+    for name in lead.to { expect name.to_int() is not none or reached[at].has(name) }
+    expect lead.differences == trial.differences(traits, reached[at])
   }
 }
 
@@ -352,7 +388,7 @@ test "every specimen that fits a species is led to it, and to none that rule 4 e
   world: World,
 ) {
   set_time_limit(120s)
-  for edition in usual_editions { check_key(usual_traits(), world, edition) }
+  for only in usual_keys { check_key(usual_traits(), world, only) }
 }
 
 // Generated worlds are mostly tiny and nearly silent, so these are fuller.
@@ -389,7 +425,7 @@ test "the same holds of 500 fuller floras" {
   for seed in 0..500 {
     var rng = random.new(seed)
     world = full_world(traits, edit rng)
-    for edition in usual_editions { check_key(traits, world, edition) }
+    for only in usual_keys { check_key(traits, world, only) }
   }
 }
 
@@ -398,7 +434,25 @@ test "the same holds whatever parts and features are declared" (seed: Int) {
   var rng = random.new(seed)
   traits = random_traits(edit rng)
   world = full_world(traits, edit rng)
-  for edition in usual_editions { check_key(traits, world, edition) }
+  for only in usual_keys { check_key(traits, world, only) }
+}
+
+// Returns the names of one to three things to do without, which may repeat.
+fn random_lacks(traits: [Trait], edit rng: random.Rng) -> List<Text> {
+  names = traits.map(feature => feature.name) + ["flowers"]
+  var lacks = List<Text>()
+  for _ in 0..=rng.below(3) { lacks.push(names[rng.below(names.size)]) }
+  lacks
+}
+
+test "the same holds whatever is missing, in 1,000 floras" {
+  set_time_limit(120s)
+  for seed in 0..1000 {
+    var rng = random.new(seed)
+    traits = if seed % 2 == 0 { usual_traits() } else { random_traits(edit rng) }
+    world = full_world(traits, edit rng)
+    check_key(traits, world, usual_keys[rng.below(2)], random_lacks(traits, edit rng))
+  }
 }
 
 const meadow: [u8] = embed "../examples/meadow.flora"
@@ -418,10 +472,11 @@ test "a damaged file gives a key or a list of problems" (position: u16, new_byte
 }
 
 test "the limit only decides whether a key is printed" (seed: Int) {
-  edition = each(usual_editions)
   var rng = random.new(seed)
   traits = random_traits(edit rng)
   plants = parser.parse(full_world(traits, edit rng).file(traits))
+  without = if rng.below(2) == 0 { random_lacks(traits, edit rng) } else { [] }
+  edition = edition_for(plants, each(usual_keys), without)
   whole = one_key(plants, edition, Int.max_value())
   needed = whole.lines().count(line => line.cut('b').0.to_int() is not none)
   for limit in [1, needed / 2, needed - 1, needed, needed + 1] {
