@@ -42,5 +42,9 @@ fn any_differ(features: Features, group: [Candidate], at: Size) -> Bool {
 
   counted = candidates.with_part(features, group, at)
   sets = Set.of(counted.map(index => group[index].values[at])).keys()
-  sets.any(one => sets.any(other => not values.overlap(one, other)))
+
+  // Thousands of species may share an ending, and one value that they all have saves pairing them.
+  var shared = values.between(0, values.unlimited)
+  for set in sets { shared = values.common(shared, set) }
+  shared.is_empty() and sets.any(one => sets.any(other => not values.overlap(one, other)))
 }

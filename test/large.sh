@@ -1,5 +1,5 @@
 #!/bin/sh
-# Makes both keys for a flora of national size: 5,000 species in 500 genera, with 60 features. Some
+# Makes three keys for a flora of national size: 5,000 species in 500 genera, with 60 features. Some
 # species vary, and a tenth of the features go undescribed.
 set -eu
 
@@ -24,6 +24,7 @@ awk '
       print (f % 3 == 0 ? "measure f" f place "mm" : "feature f" f place "s0, s1, s2, s3")
     }
 
+    print "key bare without flowers, leaves"
     for (g = 0; g < 500; g++) {
       print "genus G" g
       if (below(5) == 0) print "  petals: present or absent"
@@ -37,7 +38,7 @@ awk '
   }
 ' > large.flora
 
-for edition in main flowerless; do
+for edition in main flowerless bare; do
   "$PROGRAM" --only "$edition" large.flora > key
   named=$(grep -o 'G[0-9]* s[0-9]*$' key | sort -u | wc -l)
   couplets=$(grep -c '^[0-9]*b\.' key)
@@ -47,3 +48,8 @@ for edition in main flowerless; do
   # One couplet for each species is ideal. Variable species add some, but shouldn't swamp the key.
   [ "$couplets" -lt 25000 ]
 done
+
+# With nothing left to ask, every species shares one ending, and they differ in all 60 features.
+sed 's/ on plant (/ on leaves (/' large.flora | "$PROGRAM" --only bare > key
+[ "$(grep -c 'G[0-9]* s[0-9]*$' key)" -eq 5000 ]
+[ "$(tail -n 1 key)" = "  (differ in: $(seq -s ', ' -f 'f%g' 0 59))" ]
