@@ -1,7 +1,7 @@
 // The species that are still possible at some point in a key.
 part proofs/candidates
 
-import ./flora { Feature, Features, Flora, is_missing, is_on, present }
+import ./flora { Feature, Features, Flora, Lack, is_missing, is_on, present }
 import ./specimens { Specimen, can_have, fits, shows, tells_apart }
 import ./values { Allowed, Range, Value, Values, holds, share_a_value }
 
@@ -163,6 +163,12 @@ pub fn unconfirmed_part(features: Features, group: [Candidate], at: Size) -> Siz
   claim if result is some(part) {
     is_on(features, at, part)
       and any value: Value { allows(group, part, value) and value != present }
+  }
+
+  claim every lacks: List<Lack> {
+    if result is some(part) and is_missing(features, lacks, part) {
+      is_missing(features, lacks, at)
+    }
   }
 
   part = try features[at].part

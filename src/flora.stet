@@ -123,7 +123,7 @@ pub fn may_ask(features: Features, lacks: [Lack], at: Size) -> Bool {
   decreases at
   claim result == not is_missing(features, lacks, at)
 
-  if lacks.has(:feature(at)) or (features[at].is_floral and lacks.has(:flowers)) { return false }
+  if (features[at].is_floral and lacks.has(:flowers)) or lacks.has(:feature(at)) { return false }
   part = features[at].part else return true
   may_ask(features, lacks, part)
 }

@@ -51,6 +51,11 @@ spec fn is_for(features: [Feature], lacks: [Lack], specimen: Specimen) -> Bool {
   }
 }
 
+spec fn asks_about(key: Key, feature: Size) -> Bool {
+  :couplet(at, first, second) = key else return false
+  at == feature or asks_about(first.next, feature) or asks_about(second.next, feature)
+}
+
 pub spec fn couplet_count(key: Key) -> Int {
   claim result >= 0
 
@@ -62,7 +67,8 @@ pub spec fn couplet_count(key: Key) -> Int {
 spec fn is_whole(features: Features, lacks: [Lack], group: [Candidate], key: Key) -> Bool {
   match key {
     :ending(ending) => next_question(features, lacks, group) is none
-      and ending == ending_with(features, lacks, group)
+      and ending.species == group.map(each => each.species)
+      and ending.differences == differences.among(features, lacks, group)
     :couplet(at, first, second) => {
       question = next_question(features, lacks, group) else return false
       one = branch(features, group, question.feature, question.first)
@@ -96,6 +102,11 @@ pub fn build(plants: Flora, lacks: [Lack], limit: Limit) -> Key? {
         and couplet_count(key) <= limit {
       result == key
     }
+  }
+
+  // This covers every couplet, even one that only a misfit could reach.
+  claim every at: Size {
+    if result is some(key) and asks_about(key, at) { not is_missing(plants.features, lacks, at) }
   }
 
   claim every specimen: Specimen {
@@ -137,6 +148,10 @@ fn grow(features: Features, lacks: [Lack], take group: List<Candidate>, edit roo
     if is_whole(features, lacks, old group, key) and couplet_count(key) <= old room {
       result == key
     }
+  }
+
+  claim every at: Size {
+    if result is some(key) and asks_about(key, at) { not is_missing(features, lacks, at) }
   }
 
   claim every specimen: Specimen {
@@ -185,7 +200,9 @@ fn ending_with(features: Features, lacks: [Lack], group: [Candidate]) -> Ending 
 // A question that ruled nothing out would be asked again and again, so the chooser's is checked.
 fn next_question(features: Features, lacks: [Lack], group: [Candidate]) -> Question? {
   claim if result is some(question) {
-    question.feature < features.size and is_divided(group, question.feature, question.first)
+    question.feature < features.size
+      and not is_missing(features, lacks, question.feature)
+      and is_divided(group, question.feature, question.first)
   }
 
   if chooser.choose(features, lacks, group) is some(wanted) {
