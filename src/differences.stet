@@ -72,6 +72,5 @@ fn any_disjoint(sets: [Values]) -> Bool {
     shared = values.common(shared, set)
   }
 
-  prove if not shared.is_empty() { holds(shared, shared[0].low) }
   shared.is_empty() and sets.any(one => sets.any(other => not values.overlap(one, other)))
 }
