@@ -1,7 +1,10 @@
 # Notes
 
 ## Open questions about the spec
-None.
+- With `--short-names`, what should happen when two genera share a first letter? The ticket doesn't
+  say. Always shortening would put `G. molle` below `Geum urbanum`, or print `G. sylvaticum` for both
+  a Galium and a Geranium, and the ending would no longer name its species (rule 1). So for now such
+  names stay in full, as the last rules below say.
 
 ## Rules that must always hold
 1. In every key, if my specimen fits a species' description in all that it shows, the key takes me to
@@ -18,6 +21,8 @@ None.
 6. A mistake in my descriptions is reported with its line, and is never turned into a key.
 7. My keys are printed whole or not at all, and none is ever longer than the limit.
 8. The limit only decides whether a key is printed, and never changes what it says.
+9. No key shortens a genus before it has given it in full.
+10. `--short-names` changes how names are written, and nothing else.
 
 ## Other rules
 - A part is known to exist if a lead above says so, or if every species that's still possible always
@@ -82,3 +87,12 @@ None.
 - A genus that has no species is left out of the keys, without a warning.
 - Names that share an ending are sorted by their characters' codes, so `Z` is before `a`, and `z`
   before `é`. A lead starts with a capital, even if its feature is `pH`.
+- With `--short-names`, the first name in each genus is in full, reading down each key afresh. Later
+  ones have just the genus's first letter, with any accent and as on the species' own line, and a full
+  stop. A genus of one or two letters is left in full.
+- A sign before that letter stays, so `×Festulolium` becomes `×F.`. A genus with no letter, or with
+  only one character after its first, is left in full.
+- A short form stands for the nearest genus above it that's in full and has that letter, whatever its
+  case. So after `Geum urbanum`, the next Geranium is in full again. `É` and `E` are different letters.
+- Species that would have the same short name, such as `Galium sylvaticum` and `Geranium sylvaticum`,
+  are always in full.
