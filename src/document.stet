@@ -1,38 +1,42 @@
 // Puts the keys together under their headings.
 import unicode
 import ./flora { Edition, Feature, Flora, Lack }
-import ./key { Limit }
+import ./key { Key, Limit }
 import ./layout
+import ./naming { Style }
 
 // A key needs more couplets than its limit.
 pub data TooLong { edition: Edition }
 
-pub fn one_key(plants: Flora, edition: Edition, limit: Limit) -> Text {
+pub fn one_key(plants: Flora, edition: Edition, limit: Limit, style: Style = :full) -> Text {
   claim terminates
 
-  section(plants, edition, couplets(plants, edition, limit))
+  section(plants, edition, layout.key_text(plants, tree_for(plants, edition, limit), style))
 }
 
-pub fn all_keys(plants: Flora, limit: Limit) -> Text {
+pub fn all_keys(plants: Flora, limit: Limit, style: Style = :full) -> Text {
   claim terminates
 
   var sections = List<Text>(), first_with = Map<Text, Edition>()
   for edition in plants.editions {
-    body = couplets(plants, edition, limit)
-    if first_with.get(body) is some(earlier) {
+    tree = tree_for(plants, edition, limit)
+
+    // Keys are compared with their names in full, so the style can't change which are the same.
+    in_full = layout.key_text(plants, tree, :full)
+    if first_with.get(in_full) is some(earlier) {
       sections.push(section(plants, edition, referral(edition, earlier)))
     } else {
+      body = if style is :full { in_full } else { layout.key_text(plants, tree, style) }
       sections.push(section(plants, edition, body))
-      first_with[body] = edition
+      first_with[in_full] = edition
     }
   }
 
   sections.join("\n\n")
 }
 
-fn couplets(plants: Flora, edition: Edition, limit: Limit) -> Text {
-  tree = key.build(plants, edition.lacks(), limit) else fail TooLong { edition }
-  layout.key_text(plants, tree)
+fn tree_for(plants: Flora, edition: Edition, limit: Limit) -> Key {
+  key.build(plants, edition.lacks(), limit) else fail TooLong { edition }
 }
 
 // Returns what's printed in place of a key that would read just like an earlier one.

@@ -6,6 +6,7 @@ import unicode
 import unicode/wrapping
 import ./flora { Feature, Flora }
 import ./key { Ending, Key }
+import ./naming { Style, Writer }
 import ./numbering { Choice, Couplet }
 import ./wording
 
@@ -13,22 +14,24 @@ import ./wording
 const text_width = 40
 const dotted_width = 44
 
-pub fn key_text(plants: Flora, tree: Key) -> Text {
+pub fn key_text(plants: Flora, tree: Key, style: Style) -> Text {
   page = numbering.page_for(plants.features, tree)
+  var writer = Writer.new(plants.species, style)
   if page.start is :ending(ending) {
-    names = ending_text(plants, ending, or_column: 2)
+    names = ending_text(plants, edit writer, ending, or_column: 2)
     return "No choices are needed or possible. The specimen is:\n  {names}\n"
   }
 
   label_width = page.couplets.map(couplet => first_label(couplet).size).max()
     else panic("a page that starts at a couplet has one")
-  page.couplets.map(couplet => couplet_text(plants, couplet, label_width)).join("\n")
+  page.couplets.map(couplet => couplet_text(plants, edit writer, couplet, label_width)).join("\n")
 }
 
 // Every line but the first starts in the column of the "or".
-fn ending_text(plants: Flora, ending: Ending, or_column: Int) -> Text {
+fn ending_text(plants: Flora, edit writer: Writer, ending: Ending, or_column: Int) -> Text {
   new_line = "\n{" ".repeat(or_column)}"
-  names = ending.species.map(at => plants.species[at].name).sorted().join("{new_line}or ")
+  in_order = ending.species.sorted_by(at => plants.species[at].name[..])
+  names = in_order.map(at => writer.write(at)).join("{new_line}or ")
   if ending.differences.is_empty() { return names }
 
   differences = ending.differences.map(at => plants.features[at].name).join(", ")
@@ -40,13 +43,21 @@ fn first_label(couplet: Couplet) -> Text {
   "{couplet.number}a{origin}."
 }
 
-fn couplet_text(plants: Flora, couplet: Couplet, label_width: Int) -> Text {
+fn couplet_text(plants: Flora, edit writer: Writer, couplet: Couplet, label_width: Int) -> Text {
   feature = plants.features[couplet.feature]
-  row_text(plants, first_label(couplet).pad_end(label_width), feature, couplet.first)
-    + row_text(plants, "{couplet.number}b.".pad_end(label_width), feature, couplet.second)
+  first = first_label(couplet).pad_end(label_width)
+  second = "{couplet.number}b.".pad_end(label_width)
+  row_text(plants, edit writer, first, feature, couplet.first)
+    + row_text(plants, edit writer, second, feature, couplet.second)
 }
 
-fn row_text(plants: Flora, label: Str, feature: Feature, choice: Choice) -> Text {
+fn row_text(
+  plants: Flora,
+  edit writer: Writer,
+  label: Str,
+  feature: Feature,
+  choice: Choice,
+) -> Text {
   text = wording.lead_text(feature, choice.phrases)
   indent = " ".repeat(label.size + 1)
   lines = wrapping.at_spaces(text, F64(text_width), word => F64(unicode.display_width(word)))
@@ -55,7 +66,7 @@ fn row_text(plants: Flora, label: Str, feature: Feature, choice: Choice) -> Text
   destination = match choice.next {
     :couplet(number) => "{number}"
     :ending(ending) =>
-      ending_text(plants, ending, or_column: indent.size + dotted_width - "or".size)
+      ending_text(plants, edit writer, ending, or_column: indent.size + dotted_width - "or".size)
   }
 
   "{label} {lines.join("\n{indent}")} {dots} {destination}\n"

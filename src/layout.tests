@@ -2,7 +2,8 @@ import ./parser
 
 fn key_for(descriptions: Str) -> Text {
   plants = parser.parse(descriptions)
-  key_text(plants, key.build(plants, [], key.usual_limit(plants)) else panic("it's too long"))
+  tree = key.build(plants, [], key.usual_limit(plants)) else panic("it's too long")
+  key_text(plants, tree, :full)
 }
 
 test "couplets are numbered, long leads wrap, and names that share an ending are stacked" {

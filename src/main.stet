@@ -1,4 +1,4 @@
-// florakey [--only NAME] [--without NAME]... [--max-couplets N] [FILE]
+// florakey [--only NAME] [--without NAME]... [--max-couplets N] [--short-names] [FILE]
 //
 // Reads descriptions from the file, or from standard input, and prints their keys.
 import cli
@@ -8,6 +8,7 @@ import ./document
 import ./editions
 import ./flora { Edition }
 import ./key
+import ./naming { Style }
 import ./parser
 
 // Turns plant descriptions into a numbered identification key.
@@ -17,13 +18,15 @@ data Options {
   without: List<Text>,    // print just a key that does without this part or feature
   // refuse a longer key; the default is 10000, or 10 per species if more
   max_couplets: MaxCouplets?,
+  short_names: Bool,  // shorten a genus once a key has given it in full, as in G. molle
 }
 
 Options is cli.Cli {
   file as "FILE",
   only as "--only NAME",
   without as "--without NAME",
-  max_couplets as "--max-couplets N"
+  max_couplets as "--max-couplets N",
+  short_names as "--short-names"
 }
 
 data MaxCouplets { limit: key.Limit }
@@ -81,10 +84,11 @@ fn main() -> u8 {
   }
 
   limit = options.max_couplets?.limit else key.usual_limit(plants)
+  style: Style = if options.short_names { :short } else { :full }
   output = (if chosen is some(edition) {
-    document.one_key(plants, edition, limit)
+    document.one_key(plants, edition, limit, style)
   } else {
-    document.all_keys(plants, limit)
+    document.all_keys(plants, limit, style)
   }) catch too_long {
     return report_too_long(too_long.edition, limit)
   }
