@@ -869,3 +869,41 @@ test "--short-names changes no message or exit code, and is in the help" with sc
     expect run_command("--help").stdout.contains("--short-names")
   })
 }
+
+test "a short name can't be taken for another genus with the same letter" with scenarios {
+  descriptions = """
+    feature life span on plant: annual, perennial
+    genus Galium
+      life span: perennial
+    genus Geranium
+      life span: annual
+    species Galium boreale
+    species Galium sylvaticum
+    species Galium verum
+    species Geranium lucidum
+    species Geranium molle
+    species Geranium pratense
+      life span: perennial
+    species Geranium sanguineum
+      life span: perennial
+    species Geranium sylvaticum
+      life span: perennial
+    """
+
+  expected = main_heading + """
+    1a. Life span: annual .......................... Geranium lucidum
+                                                  or G. molle
+    1b. Life span: perennial ....................... Galium boreale
+                                                  or Galium sylvaticum
+                                                  or G. verum
+                                                  or Geranium pratense
+                                                  or G. sanguineum
+                                                  or Geranium sylvaticum
+
+    """
+
+  with_tool(() => {
+    expect run_command("--short-names --only main", input: descriptions)
+      == CommandResult { stdout: expected }
+  })
+}

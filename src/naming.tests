@@ -29,3 +29,22 @@ test "a hybrid genus keeps its sign and its first letter" {
   expect shortened(["×Festulolium braunii", "×Festulolium loliaceum"])
     == ["×Festulolium braunii", "×F. loliaceum"]
 }
+
+test "a genus is given again after another with its letter" {
+  other = each("Geum urbanum", "geum urbanum", "Ga urbanum", "×Geum urbanum")
+  expect shortened(["Geranium lucidum", "Geranium molle", other, "Geranium molle", "Geranium x"])
+    == ["Geranium lucidum", "G. molle", other, "Geranium molle", "G. x"]
+}
+
+test "an accent makes a different letter" {
+  expect shortened(["Erica alba", "Ébenus alba", "Erica alba", "Ébenus alba"])
+    == ["Erica alba", "Ébenus alba", "E. alba", "É. alba"]
+}
+
+test "species that would have the same short name stay in full" {
+  twin = each("Galium sylvaticum", "galium Sylvaticum", "G. sylvaticum")
+  expect shortened([twin, "Geranium molle", "Geranium sylvaticum", "Geranium molle"])
+    == [twin, "Geranium molle", "Geranium sylvaticum", "G. molle"]
+  expect shortened(["Geranium molle", "Geranium sylvaticum", twin, twin])
+    == ["Geranium molle", "Geranium sylvaticum", twin, twin]
+}
