@@ -49,6 +49,24 @@ for edition in main flowerless bare; do
   [ "$couplets" -lt 25000 ]
 done
 
+# Looking up the page for each short name's genus gives back the same key. Here the genera have 26
+# letters between them, and each species has an epithet of its own.
+add_letters() {
+  awk '/^(genus|species) / {
+    g = substr($2, 2)
+    $2 = sprintf("%cus%d", 65 + g % 26, g)
+    if (NF == 3) $3 = $3 "-" g
+  } { print }' large.flora
+}
+
+add_letters | "$PROGRAM" --only main > key
+add_letters | "$PROGRAM" --only main --short-names > short
+[ "$(grep -c ' [A-Z]\. s' short)" -gt 4000 ]
+awk '$NF ~ /^s[0-9]+-[0-9]+$/ {
+  letter = substr($(NF - 1), 1, 1)
+  if ($(NF - 1) == letter ".") sub(letter "[.]", given[letter]); else given[letter] = $(NF - 1)
+} { print }' short | cmp - key
+
 # With nothing left to ask, every species shares one ending, and they differ in all 60 features.
 sed 's/ on plant (/ on leaves (/' large.flora | "$PROGRAM" --only bare > key
 [ "$(grep -c 'G[0-9]* s[0-9]*$' key)" -eq 5000 ]
