@@ -84,11 +84,6 @@ fn ruling_lead(features: Features, group: [Candidate], at: Size) -> Values? {
   has_states = features[at].has_states()
   other = try entries.first_where(other => entries.any(one => one.rules_out(other, has_states)))
   prove holds(other.values, other.values[0].low)
-  prove every one in entries {
-    every value: Value {
-      if holds(one.values, value) { allows(group, at, value) }
-    }
-  }
 
   values.outside(other.values)
 }

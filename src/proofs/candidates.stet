@@ -32,6 +32,8 @@ pub proof fn stays_decisive(
 
     // The specimen has the feature's parts, so a lead that's true of it takes them from neither.
     can_still_have(features, one, a, at, lead, specimen, feature)
+
+    // The same goes for the other candidate.
     can_still_have(features, other, b, at, lead, specimen, feature)
   }
 }
