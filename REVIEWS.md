@@ -75,3 +75,69 @@ These follow the rules as they're written, or no rule covers them, but they coul
   of that name, with no colour. Should a colon in a name be a mistake?
 - **A hybrid sign that's typed as a letter is taken for the initial.** `--short-names` turns
   `xFestulolium` into `x.`, though `×Festulolium` becomes `×F.`.
+
+## 2027-01-07, of 2e8237a
+
+A second review of the same code, so the two bugs above still stand. I tried links, pipes, a stalled
+writer, closed streams, odd file names, the program's own output as input, and the example cut short
+at every byte. I made 15,000 random edits to the example, and none caused a crash. In the keys of 9,685
+generated floras, I found no couplet whose leads come to the same thing, and no cut at an ugly number.
+I also tried subspecies, hybrids, `or` and `on` inside names, features with many states, very deep keys,
+and floras of up to 40,000 species. No specimen that fits a species went astray.
+
+### Bug 3: listing each species' provinces turns a second's work into minutes
+
+The input has `n` species that 15 easy features tell apart. One hard feature lists where each grows, in
+up to 12 of 34 provinces. Save this as gen.awk, and run `awk -v n=30000 -f gen.awk | tmp/main`.
+
+    BEGIN {
+      for (p = 1; p < 34; p++) provinces = provinces ", p" p
+      print "feature province on plant (hard): p0" provinces
+      for (f = 0; f < 15; f++) print "feature f" f " on plant (easy): v0, v1"
+      print "genus G"
+      for (s = 0; s < n; s++) {
+        print "species G s" s
+        for (f = 0; f < 15; f++) print "  f" f ": v" int(s / 2 ^ f) % 2
+        line = "  province: p" s % 34
+        for (i = 0; i < s % 12; i++) { x = (x * 16807 + 1) % 2147483647; line = line ", p" x % 34 }
+        print line
+      }
+    }
+
+The keys should come within seconds. They never ask about provinces, and they're the same, byte for
+byte, as those of the file with its `province` lines removed. A large country's flora has about this
+many species, and says where each grows. The keys are right, but slow:
+
+| Species | Without the `province` lines | With them |
+|-|-|-|
+| 5,000 | 0.1 s | 5.5 s |
+| 30,000 (a file of 6 MB) | 0.9 s | 2 minutes 47 s |
+
+Even `--max-couplets 1` takes 52 s to refuse the larger file, though `--without province` keys it out
+in 0.9 s. These provinces are picked at random. In another flora of 30,000 species, whose ranges were
+mostly a few neighbouring provinces, the keys took 23 s. README.md only warns of slow keys that run
+away, and this one has the fewest couplets possible.
+
+### For the owner to decide
+
+These follow the rules as they're written, or no rule covers them, but they could hurt a user.
+
+- **A subspecies inherits from its genus, and not from its species.** Say Viola is `violet`,
+  `Viola lutea` is `yellow`, and `Viola lutea subsp. sudetica` has no line for colour. The subspecies is
+  keyed out as violet, so a yellow specimen of it is given just `Viola lutea`, with no warning.
+- **An unknown colour can make a species flowerless.** Say Viola has `colour: violet`, on flowers, and
+  `Viola nova` has `colour: unknown`. That drops the genus's flowers as well, so the main key starts
+  with `Flowers absent ... Viola nova`, and a violet that's out of flower gets that name alone. Writing
+  `flowers: present` for the genus avoids it. Should `unknown` keep the parts that the genus implies?
+- **An `or` inside a state cuts it in two.** `shorter than or equal to sepals, longer than sepals`
+  declares three states. If another species is `equal to sepals or longer than sepals`, a whole lead
+  reads `Petals: shorter than`. There's no warning, and no way to quote a state.
+- **Nothing can be put on a part that has `on` in its name.** After `part hairs on stem on stem`,
+  `feature glands on hairs on stem: …` is a feature of the stem, called `glands on hairs`. So the key
+  asks about the glands without asking about hairs, and a hairless specimen is stuck.
+- **Two species can be enough for a runaway key.** Say they have 8 parts that are `present or absent`,
+  each `5-9` mm in one and `8-14` in the other. The key has 765 couplets, and with 12 parts it's refused.
+  Should a lead be able to point to a couplet that's already in the key?
+- **A genus that's spelt out inside a hybrid's name doesn't count for `--short-names`.** Below
+  `Linum bienne` and then `Festuca pratensis × Lolium perenne`, `Linum perenne` is printed as
+  `L. perenne`, which reads as the Lolium.
