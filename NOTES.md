@@ -1,10 +1,7 @@
 # Notes
 
 ## Open questions about the spec
-- With `--short-names`, what should happen when two genera share a first letter? The ticket doesn't
-  say. Always shortening would put `G. molle` below `Geum urbanum`, or print `G. sylvaticum` for both
-  a Galium and a Geranium, and the ending would no longer name its species (rule 1). So for now such
-  names stay in full, as the last rules below say.
+None.
 
 ## Rules that must always hold
 1. In every key, if my specimen fits a species' description in all that it shows, the key takes me to
