@@ -907,3 +907,86 @@ test "a short name can't be taken for another genus with the same letter" with s
       == CommandResult { stdout: expected }
   })
 }
+
+test "a subspecies has its species' colour" with scenarios {
+  descriptions = """
+    feature colour on plant (easy): violet, yellow
+    feature habit on plant: upright, creeping
+    genus Viola
+      colour: violet
+    species Viola odorata
+    species Viola lutea
+      colour: yellow
+      habit: creeping
+    species Viola lutea subsp. sudetica
+      habit: upright
+    """
+
+  couplets = """
+    1a.     Colour: violet ............................. Viola odorata
+    1b.     Colour: yellow ............................. 2
+
+    2a (1). Habit: upright ............................. Viola lutea subsp. sudetica
+    2b.     Habit: creeping ............................ Viola lutea
+
+    """
+
+  with_tool(() => { expect main_couplets(descriptions) == couplets })
+}
+
+test "a variety inherits from the longest name that it extends, wherever that is" with scenarios {
+  descriptions = """
+    feature colour on plant (easy): violet, yellow, white
+    feature habit on plant: upright, creeping
+    feature surface on plant (hard): hairy, smooth
+    genus Viola
+      colour: violet
+      surface: smooth
+    species Viola Lutea ssp. sudetica VAR. pilosa
+      surface: hairy
+    species Viola lutea ssp. sudetica
+      habit: upright
+    species Viola lutea
+      colour: yellow
+      habit: creeping
+    species Viola lutea f. alba
+      colour: white
+    species Viola tricolor subsp. curtisii
+    """
+
+  couplets = """
+    1a.     Colour: yellow ............................. 2
+    1b.     Colour: violet or white .................... 4
+
+    2a (1). Habit: upright ............................. 3
+    2b.     Habit: creeping ............................ Viola lutea
+
+    3a (2). Surface: hairy ............................. Viola Lutea ssp. sudetica VAR. pilosa
+    3b.     Surface: smooth ............................ Viola lutea ssp. sudetica
+
+    4a (1). Colour: violet ............................. Viola tricolor subsp. curtisii
+    4b.     Colour: white .............................. Viola lutea f. alba
+
+    """
+
+  with_tool(() => { expect main_couplets(descriptions) == couplets })
+}
+
+test "a variety can't describe a part that its species lacks" with scenarios {
+  descriptions = """
+    part petals on plant
+    feature colour on petals: white, pink
+    genus Stellaria
+    species Stellaria pallida
+      petals: absent
+    species Stellaria pallida var. rosea
+      colour: pink
+    """
+
+  with_tool(() => {
+    expect run_command("", input: descriptions) == CommandResult {
+      exit_code: 1,
+      stderr: "standard input:7: 'colour' is described, but line 5 says 'petals: absent'\n",
+    }
+  })
+}
