@@ -101,7 +101,10 @@ const most_traits = 8
 type Pick = Int where 0 <= it < 12
 type Said = nothing | unknown | one(Pick) | two(Pick, Pick)
 type Genus = Int where 0 <= it < 2
-data Plant { genus: Genus, said: [Said; most_traits] }
+
+// It's a variety only if `variety_of` is the position of an earlier plant, and then it has that
+// one's genus.
+data Plant { genus: Genus, said: [Said; most_traits], variety_of: Pick? = none }
 
 data World {
   eases: [flora.Ease; most_traits],
@@ -132,10 +135,10 @@ fn written(traits: [Trait], said: [Said], inherited: Written) -> Written {
   own
 }
 
-data Described { name: Text, genus: Written, own: Written }
+data Described { name: Text, inherited: Written, own: Written }
 
 fn Described.says(self, feature: Trait) -> Text? {
-  @own.get(feature.name) else @genus.get(feature.name)
+  @own.get(feature.name) else @inherited.get(feature.name)
 }
 
 fn Described.allows(self, traits: [Trait], feature: Trait, observed: Str) -> Bool {
@@ -148,11 +151,19 @@ fn Described.allows(self, traits: [Trait], feature: Trait, observed: Str) -> Boo
 }
 
 fn World.described(self, traits: [Trait]) -> List<Described> {
-  List.filled_by(@plants.size, at => {
-    plant = @plants[at]
-    genus = written(traits, @genera[plant.genus], Map())
-    Described { name: "G{plant.genus} s{at}", genus, own: written(traits, plant.said, genus) }
-  })
+  var described = List<Described>()
+  for at, plant in @plants {
+    var name = "G{plant.genus} s{at}", inherited = written(traits, @genera[plant.genus], Map())
+    if described.get(plant.variety_of else at) is some(species) {
+      name = "{species.name} var. v{at}"
+      inherited = species.inherited
+      for feature, phrase in species.own { inherited[feature] = phrase }
+    }
+
+    described.push(Described { name, inherited, own: written(traits, plant.said, inherited) })
+  }
+
+  described
 }
 
 fn World.file(self, traits: [Trait]) -> Text {
@@ -434,6 +445,15 @@ test "the same holds whatever parts and features are declared" (seed: Int) {
   var rng = random.new(seed)
   traits = random_traits(edit rng)
   world = full_world(traits, edit rng)
+  for only in usual_keys { check_key(traits, world, only) }
+}
+
+test "the same holds of varieties, and of their own varieties" (seed: Int) {
+  set_time_limit(120s)
+  var rng = random.new(seed)
+  traits = random_traits(edit rng)
+  var world = full_world(traits, edit rng)
+  for at in 1..world.plants.size { world.plants[at].variety_of = rng.below(at + 1) }
   for only in usual_keys { check_key(traits, world, only) }
 }
 

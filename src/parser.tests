@@ -1,3 +1,4 @@
+import random
 import ./flora { absent, present }
 import ./values { Values }
 
@@ -30,6 +31,57 @@ test "a species takes nothing from another species or another genus" {
   flora = parse(glossary + "genus A\n number: 5\nspecies A b\n number: 4\ngenus B\nspecies A c")
   expect flora.species.map(species => species.name) == ["A b", "A c"]
   expect flora.species[1].values[3] == values.only(5)
+}
+
+// Most names extend an earlier one by a few words, which may or may not start with a rank.
+fn random_names(edit rng: random.Rng) -> List<Text> {
+  words = ["subsp.", "SSP.", "Var.", "f.", "b", "c", "var", "forma", "cf."]
+  var names: List<Text> = ["A b", "A c"]
+  for _ in 0..12 {
+    var name = names[rng.below(names.size)]
+    if rng.below(4) == 0 { name = name.upper_ascii() }
+    for _ in 0..=rng.below(3) { name.add(" {words[rng.below(words.size)]}") }
+    if not names.any(other => other.equals_no_case_ascii(name)) { names.push(name) }
+  }
+
+  rng.shuffle(edit names)
+  names
+}
+
+// Returns a name, the one that it inherits from by the rule in README.md, and so on.
+fn lineage(names: [Text], name: Str) -> List<Text> {
+  extended = names.filter(
+    other => ["subsp.", "ssp.", "var.", "f."].any(
+      rank => name.lower_ascii().starts_with("{other.lower_ascii()} {rank} ")
+    )
+  )
+
+  parent = extended.max_by(other => other.size) else return [name]
+  [copy name] + lineage(names, parent)
+}
+
+test "a name is read as if all the lines that it inherits were written below it" (seed: Int) {
+  var rng = random.new(seed)
+  names = random_names(edit rng)
+
+  // Each name has a count that only it describes, and some replace their genus's `shared`.
+  var short = "count shared on plant\n"
+  for name in names { short.add("count {name} on plant\n") }
+  short.add("genus A\n shared: 99\n")
+  var in_full = copy short
+  shared = Map.of(names, name => (name, ["", "unknown", "{rng.below(99)}"][rng.below(3)]))
+  for name in names {
+    short.add("species {name}\n {name}: 1\n")
+    if shared[name] != "" { short.add(" shared: {shared[name]}\n") }
+
+    sources = lineage(names, name)
+    nearest = sources.map(source => shared[source]).first_where(said => said != "") else "99"
+    in_full.add("species {name.replace(" ", " -")}\n shared: {nearest}\n")
+    for source in sources { in_full.add(" {source}: 1\n") }
+  }
+
+  renamed = parse(short).species.map(one => Species { ..one, name: one.name.replace(" ", " -") })
+  expect renamed == parse(in_full).species
 }
 
 test "a part is implied by what's described on it, unless it has a statement of its own" {
