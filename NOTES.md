@@ -14,7 +14,8 @@ None.
    Two never are if my specimen shows a feature that both can have, and either
    - they have no state or number of it in common, or
    - one's description gives my specimen's state, and the other's doesn't allow it.
-5. A species has its genus's features, except where its own description says otherwise.
+5. A species has its genus's features, and a subspecies, variety or form has its species', except
+   where its own description says otherwise.
 6. A mistake in my descriptions is reported with its line, and is never turned into a key.
 7. My keys are printed whole or not at all, and none is ever longer than the limit.
 8. The limit only decides whether a key is printed, and never changes what it says.
@@ -63,9 +64,9 @@ None.
 - In the main key, "Flowers absent" means that the species has none. So it does in any key
   that asks it.
 - A line that allows a part to be absent, such as `petals: absent`, doesn't imply the part that it's on.
-- It's a mistake to describe something on a part that the same description, or its genus, calls
-  absent. That includes a part that's `present or absent`. A species may still lack a part that its
-  genus describes.
+- It's a mistake to describe something on a part that the same description, or a line that it
+  inherits, calls absent. That includes a part that's `present or absent`. A species or a subspecies
+  may still lack a part that its inherited lines describe.
 - In a declaration, `or` separates states as a comma does, unless the text between two commas has
   `or more`, `or less` or `or fewer` in it. So `more or less round` and `two or more` are one each.
 - Case doesn't matter anywhere in a `key` line, or in a name after `--only` or `--without`. Every comma

@@ -1,4 +1,4 @@
-// Works out all that's known of a species, from its own description and its genus's.
+// Works out all that's known of a species, from its own description and what it inherits.
 import ./flora { Feature, Features, Species, absent, is_on, present }
 import ./specimens { Specimen, fits, shows }
 import ./values { Values, holds }
@@ -9,11 +9,11 @@ pub data Statement { line: Int, values: Values? }
 // Its keys are the positions of features.
 pub type Description = Map<Size, Statement>
 
-// A species' statement replaces its genus's, and isn't combined with it.
-pub fn inherit(genus: Description, own: Description) -> Description {
-  claim every at: Size { result.get(at) == (own.get(at) else genus.get(at)) }
+// A species' own statement replaces an inherited one, and isn't combined with it.
+pub fn inherit(inherited: Description, own: Description) -> Description {
+  claim every at: Size { result.get(at) == (own.get(at) else inherited.get(at)) }
 
-  var description = genus
+  var description = inherited
   for at, statement in own { description[at] = statement }
   description
 }

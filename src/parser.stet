@@ -145,7 +145,25 @@ fn Parser.add_statement(edit self, number: Int, text: Str) {
 
 fn Parser.full_description(self, entry: Entry) -> Description {
   genus = entry.genus else return entry.description
-  descriptions.inherit(@entries[genus].description, entry.description)
+  descriptions.inherit(@inherited(genus, entry.name.words().list()), entry.description)
+}
+
+fn is_rank(word: Str) -> Bool {
+  ["subsp.", "ssp.", "var.", "f."].any(rank => syntax.same_name(word, rank))
+}
+
+// Returns all that a name inherits. That comes from the longest described name which it extends by
+// a rank and at least one more word, as in "Viola lutea f. alba", or else from its genus.
+fn Parser.inherited(self, genus: Size, words: [Str]) -> Description {
+  decreases words.size
+
+  for at in reverse 2..words.size - 1 {
+    if not is_rank(words[at]) { continue }
+    parent = @positions.get(unicode.name_key(words[..at].join(" "))) else continue
+    return descriptions.inherit(@inherited(genus, words[..at]), @entries[parent].description)
+  }
+
+  @entries[genus].description
 }
 
 fn Parser.species(self, entry: Entry) -> Species? {
@@ -153,7 +171,7 @@ fn Parser.species(self, entry: Entry) -> Species? {
   descriptions.resolve(@glossary.features, entry.name, @full_description(entry))
 }
 
-// Only an entry's own statements count, so a species may lack a part that its genus describes.
+// Only an entry's own statements count, so a species may lack a part that it inherits lines about.
 fn Parser.contradictions(self) -> List<Problem> {
   features = @glossary.features
   var problems = List<Problem>()
