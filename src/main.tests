@@ -990,3 +990,66 @@ test "a variety can't describe a part that its species lacks" with scenarios {
     }
   })
 }
+
+const dioecious_willows = """
+  part male flowers on plant (easy)
+  part Female Flower on plant (easy)
+  count stamens on male flowers (easy)
+  feature ovary on female flower (moderate): hairy, smooth
+  feature leaf surface on plant (hard): silky, bare
+  genus Salix
+  species Salix alba
+    stamens: 2
+    ovary: smooth
+    leaf surface: silky
+  species Salix triandra
+    stamens: 3
+    ovary: smooth
+    leaf surface: bare
+  species Salix purpurea
+    stamens: 1
+    ovary: hairy
+    leaf surface: bare
+  """
+
+test "male and female flowers are missing from the flowerless key" with scenarios {
+  expected = main_heading + """
+    1a.     Stamens: 1 ................................. Salix purpurea
+    1b.     Stamens: 2 to 3 ............................ 2
+
+    2a (1). Stamens: 2 ................................. Salix alba
+    2b.     Stamens: 3 ................................. Salix triandra
+
+
+    KEY TO SPECIMENS WITHOUT FLOWERS
+
+    1a. Leaf surface: silky ........................ Salix alba
+    1b. Leaf surface: bare ......................... Salix purpurea
+                                                  or Salix triandra
+                                                  (differ in: stamens, ovary)
+
+    """
+
+  with_tool(() => {
+    expect run_command("", input: dioecious_willows) == CommandResult { stdout: expected }
+  })
+}
+
+test "a key without male flowers may still ask about female ones" with scenarios {
+  expected = """
+    KEY TO INCOMPLETE SPECIMENS
+    For specimens without male flowers.
+
+    1a.     Ovary: hairy ............................... Salix purpurea
+    1b.     Ovary: smooth .............................. 2
+
+    2a (1). Leaf surface: silky ........................ Salix alba
+    2b.     Leaf surface: bare ......................... Salix triandra
+
+    """
+
+  with_tool(() => {
+    expect run_command("--without 'male flowers'", input: dioecious_willows)
+      == CommandResult { stdout: expected }
+  })
+}
