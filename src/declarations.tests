@@ -63,6 +63,31 @@ test "flowers are floral, and so is whatever is marked as such" {
   expect glossary.features[1].ease == :easy
 }
 
+test "a part is floral if its last word is flower or flowers, and nothing else is guessed" {
+  (keyword, details) = each(
+    (Keyword.part, ""),
+    (Keyword.count, ""),
+    (Keyword.measure, ": mm"),
+    (Keyword.feature, ": few, many"),
+  )
+  start = each("", "male ", "Short-styled female ", "flower ", "bracts below ")
+  (last, is_flower) = each(
+    ("flower", true),
+    ("flowers", true),
+    ("FLOWERS", true),
+    ("sunflowers", false),
+    ("ray-flower", false),
+    ("stalks", false),
+    ("petals", false),
+    ("catkins", false),
+  )
+
+  // Whatever is called just "flowers" is floral, even if it isn't a part.
+  var glossary = Glossary.new()
+  glossary.declare(keyword, "{start}{last} on plant{details}")
+  expect glossary.features[0].is_floral == (is_flower and (keyword is :part or start == ""))
+}
+
 test "notes at the end of the line aren't taken for part of a unit or a state" {
   message = "notes such as 'floral' go before the colon"
   expect mistake_in(:measure, "spur length on plant: mm (floral)") == message

@@ -36,7 +36,7 @@ data Trait {
 fn Trait.is_floral(self, traits: [Trait]) -> Bool {
   traits.any(
     other => (other.name == @name or @parts.has(other.name))
-      and (other.is_marked_floral or other.name == "flowers")
+      and (other.is_marked_floral or (other.sort is :part and other.name.ends_with("flowers")))
   )
 }
 
@@ -64,7 +64,8 @@ fn random_traits(edit rng: random.Rng) -> List<Trait> {
     places = traits.filter(each => each.sort is :part).map(part => [part.name] + part.parts)
     parts = places.get(rng.below(places.size + 1)) else List<Text>()
     sort = if at < 3 and rng.below(2) == 0 { Sort.part } else { Sort.all[rng.below(4)] }
-    name = if at == 1 and sort is :part and rng.below(2) == 0 { "flowers" } else { "t{at}" }
+    is_flowers = at == 1 and sort is :part and rng.below(2) == 0
+    name = if is_flowers { "flowers" } else { "t{at}{["", "", "", " flowers"][rng.below(4)]}" }
     traits.push(Trait { name, sort, parts, is_marked_floral: rng.below(6) == 0 })
   }
 
@@ -227,8 +228,8 @@ fn read_leads(page: Str) -> List<Printed> {
 
 // Returns the name of the lead's trait, and what it says of that.
 fn Printed.reading(self) -> (Text, Text) {
-  (title, phrase) = @words.cut(' ')
-  (title.trim_suffix(":").lower_ascii(), phrase else "")
+  (title, phrase) = if @words.has(':') { @words.cut_text(": ") } else { @words.cut_last(' ') }
+  (title.lower_ascii(), phrase else "")
 }
 
 // Returns what a specimen may show. For a number, that's each one that the phrases mention, and
