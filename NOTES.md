@@ -31,7 +31,9 @@ None.
   is `present or absent`.
 - What a `key` line or `--without` names is missing, and so is all that's on it, wherever that's
   declared. `flowers` or `flower` stands for everything floral, even if no part has that name. Any
-  other floral part stands just for itself. No species is dropped, and descriptions mean the same.
+  other floral part, even `male flowers`, stands just for itself. No species is dropped, and
+  descriptions mean the same.
+- A feature, a count or a measurement whose whole name is `flower` or `flowers` is floral too.
 - Declared keys follow the usual two, in order. One that would read exactly like a key above it, down
   to its `differ in` lines, just names the first such key. A key that's printed alone is given in full.
 - `--without` makes one key, called `incomplete`. It lacks what the key after `--only` does, and then

@@ -30,12 +30,18 @@ pub fn Glossary.declare(edit self, keyword: Keyword, text: Str) {
 
   kind = read_kind(keyword, (details else "").trim())
   ease = read_ease(notes.filter(note => note != "floral"))
-  is_floral = notes.has("floral") or syntax.means_flowers(name)
+  is_floral = notes.has("floral") or is_named_as_flowers(keyword, name)
   feature = Feature { name, kind, part: @part(place), ease, is_floral }
   @positions[unicode.name_key(name)] = @features.size
 
   // allow(slow-guard): a file declares at most a few hundred features.
   @features.push(feature)
+}
+
+// The part "male flowers" is floral, but the feature "scar left by flowers" needn't be.
+fn is_named_as_flowers(keyword: Keyword, name: Str) -> Bool {
+  last_word = name.cut_last(' ').1 else name
+  syntax.means_flowers(if keyword is :part { last_word } else { name })
 }
 
 // Splits off the words in the parentheses at the end, if there are any.
