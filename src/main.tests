@@ -1053,3 +1053,30 @@ test "a key without male flowers may still ask about female ones" with scenarios
       == CommandResult { stdout: expected }
   })
 }
+
+test "glands are only asked about once the hairs that they're on are there" with scenarios {
+  descriptions = """
+    part stem on plant
+    part hairs on stem on stem
+    feature glands on hairs on stem: red, clear
+    genus Rubus
+    species Rubus a
+      hairs on stem: present or absent
+      glands: red
+    species Rubus b
+      hairs on stem: present or absent
+      glands: clear
+    """
+
+  couplets = """
+    1a.     Hairs on stem present ...................... 2
+    1b.     Hairs on stem absent ....................... Rubus a
+                                                      or Rubus b
+
+    2a (1). Glands: red ................................ Rubus a
+    2b.     Glands: clear .............................. Rubus b
+
+    """
+
+  with_tool(() => { expect main_couplets(descriptions) == couplets })
+}
