@@ -33,6 +33,37 @@ test "a feature needs a new name, and a part that's declared above it" {
   expect mistake_in(:part, "hairs on leaf shape") == "'leaf shape' isn't a part"
 }
 
+type Declared = nothing | as_part | as_count
+
+test "a declaration is on the part with the longest name that it could be on" {
+  (keyword, details) = each(
+    (Keyword.part, ""),
+    (Keyword.count, " (easy)"),
+    (Keyword.measure, ": mm"),
+    (Keyword.feature, " (hard): red, clear"),
+  )
+
+  // These are the ways to read one line. Each place is declared on a part that isn't among them.
+  readings = [
+    ("glands", "Hairs on veins on plant", each(Declared.all)),
+    ("glands on hairs", "veins on plant", each(Declared.all)),
+  ]
+
+  var glossary = with_leaves()
+  for (_, place, declared) in readings {
+    if declared is :nothing { continue }
+    glossary.declare(if declared is :as_part { :part } else { :count }, "{place} on leaves")
+  }
+
+  glossary.declare(keyword, "glands on hairs on veins on plant{details}")
+  feature = glossary.features[glossary.features.size - 1]
+  if readings.first_where(reading => reading.2 is :as_part) is some((name, place, _)) {
+    expect feature.name == name and feature.part == glossary.find(place)
+  } else {
+    expect feature.name == "glands on hairs on veins" and feature.part is none
+  }
+}
+
 test "what follows the colon has to suit the kind" {
   expect mistake_in(:count, "teeth on leaves: 3") == "a count takes nothing after a colon"
   expect mistake_in(:measure, each("height on plant", "height on plant: 5"))

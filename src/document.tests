@@ -57,7 +57,7 @@ fn usual_traits() -> List<Trait> {
   ]
 }
 
-// Any sort of trait may be on any part, and may be floral.
+// Any sort of trait may be on any part, may be floral, and may have "on" in its name.
 fn random_traits(edit rng: random.Rng) -> List<Trait> {
   var traits = List<Trait>()
   for at in 0..1 + rng.below(most_traits) {
@@ -65,7 +65,8 @@ fn random_traits(edit rng: random.Rng) -> List<Trait> {
     parts = places.get(rng.below(places.size + 1)) else List<Text>()
     sort = if at < 3 and rng.below(2) == 0 { Sort.part } else { Sort.all[rng.below(4)] }
     is_flowers = at == 1 and sort is :part and rng.below(2) == 0
-    name = if is_flowers { "flowers" } else { "t{at}{["", "", "", " flowers"][rng.below(4)]}" }
+    suffix = ["", "", " flowers", " on {parts.first() else "plant"}"][rng.below(4)]
+    name = if is_flowers { "flowers" } else { "t{at}{suffix}" }
     traits.push(Trait { name, sort, parts, is_marked_floral: rng.below(6) == 0 })
   }
 
