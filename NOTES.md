@@ -6,8 +6,8 @@ None.
 ## Rules that must always hold
 1. In every key, if my specimen fits a species' description in all that it shows, the key takes me to
    an ending that names that species.
-2. I'm asked about a feature only once its part is known to be there, and exactly one of the two
-   choices is true of my specimen.
+2. I'm never asked about something until the part that I put it on is known to be there, and exactly
+   one of the two choices is true of my specimen.
 3. No key asks about anything that's missing from it, not even whether it's present, and each keeps
    the other rules for what the specimen shows. All that's floral is missing from the flowerless key.
 4. Species that can't be separated, by this rule or by the quarter rule below, are listed together.

@@ -21,7 +21,7 @@ pub fn Glossary.find(self, name: Str) -> Size? { @positions.get(unicode.name_key
 pub fn Glossary.declare(edit self, keyword: Keyword, text: Str) {
   (heading, details) = text.cut(':')
   (subject, notes) = split_notes(heading.trim())
-  (name, place) = name_and_place(subject)
+  (name, place) = @name_and_place(subject)
   if syntax.same_name(name, "plant") {
     fail Mistake { message: "'plant' means the whole plant, and can't be declared" }
   }
@@ -65,10 +65,11 @@ fn read_ease(notes: [Text]) -> Ease {
 }
 
 // The place is required, since a feature that was put on the whole plant by accident would be asked
-// about with no regard to its part.
-fn name_and_place(heading: Str) -> (Text, Text) {
+// about with no regard to its part. A part's name may have "on" in it too, so the longest one wins.
+fn Glossary.name_and_place(self, heading: Str) -> (Text, Text) {
   words = heading.words().list()
-  on = words.find_last_where(word => word == "on") else 0
+  ons = List.filled_by(words.size, at => at).filter(at => at > 0 and words[at] == "on")
+  on = ons.first_where(at => @has_part(words[at + 1..].join(" "))) else ons.last() else 0
   if on == 0 or on == words.size - 1 {
     fail Mistake {
       message: "expected a name and its part, as in 'NAME on leaves' or 'NAME on plant'",
@@ -76,6 +77,10 @@ fn name_and_place(heading: Str) -> (Text, Text) {
   }
 
   (words[..on].join(" "), words[on + 1..].join(" "))
+}
+
+fn Glossary.has_part(self, name: Str) -> Bool {
+  @find(name) is some(at) and @features[at].kind is :part
 }
 
 fn Glossary.part(self, place: Str) -> Size? {
