@@ -1080,3 +1080,39 @@ test "glands are only asked about once the hairs that they're on are there" with
 
   with_tool(() => { expect main_couplets(descriptions) == couplets })
 }
+
+test "a state keeps the commas and each or that are inside its parentheses" with scenarios {
+  descriptions = """
+    feature fruit on plant: nut (dry, indehiscent), berry (fleshy, indehiscent) or pod (dry or leathery)
+    genus Planta
+    species Planta a
+      fruit: nut (dry, indehiscent)
+    species Planta b
+      fruit: berry (fleshy, indehiscent) or pod (dry or leathery)
+    """
+
+  couplets = """
+    1a. Fruit: nut (dry, indehiscent) .............. Planta a
+    1b. Fruit: berry (fleshy, indehiscent) or
+        pod (dry or leathery) ...................... Planta b
+
+    """
+
+  with_tool(() => { expect main_couplets(descriptions) == couplets })
+}
+
+test "a state whose parentheses don't pair up is a mistake" with scenarios {
+  descriptions = """
+    feature fruit on plant: capsule (dry, berry
+    genus Viola
+    species Viola a
+      fruit: berry
+    """
+
+  with_tool(() => {
+    expect run_command("", input: descriptions) == CommandResult {
+      exit_code: 1,
+      stderr: "standard input:1: the parentheses in 'capsule (dry, berry' don't pair up\n",
+    }
+  })
+}
