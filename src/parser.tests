@@ -1,6 +1,9 @@
+import arrays
 import random
 import ./flora { absent, present }
+import ./phrases
 import ./values { Values }
+import ./wording
 
 // The features' positions are 0 to 3, and the next line is line 5.
 const glossary = """
@@ -219,4 +222,47 @@ test "states are read just as they're declared, however a description joins them
   plants = parse("{declaration}\ngenus A\nspecies A b\n shape: {text}{usual_states[last]}")
   expect plants.features[0].states().join("|") == usual_states.join("|")
   expect plants.species[0].values[0] == expected
+}
+
+const remark_pieces = [" dry", ",", " or", " more", " fewer", ",thin", " (red, or green)", " ()"]
+
+type RemarkPiece = Int where 0 <= it < 8
+type Joint = Int where 0 <= it < 3
+
+test "whatever is in a state's parentheses, it's read and printed whole" (
+  remarks: [List<RemarkPiece>; 3],
+  joints: [Joint; 3],
+) {
+  [a, b, c] = arrays.map(remarks, pieces => pieces.map(at => remark_pieces[at]).join(""))
+  [nut, berry, pod] = ["nut ({a})", "({b}) berry", "pod ({c}) with wings"]
+  [first, second, third] = arrays.map(joints, at => [", ", " or ", ", or "][at])
+  plants = parse("""
+    feature fruit on plant: {nut}{first}{berry}{second}{pod}
+    genus A
+    species A b
+      fruit: {pod}{third}{nut}
+    """)
+
+  fruit = plants.features[0]
+  lead = phrases.for_lead(fruit.kind, plants.species[0].values[0])
+  expect fruit.states() == [nut, berry, pod]
+  expect wording.lead_text(fruit, lead) == "Fruit: {nut} or {pod}"
+}
+
+test "states are refused for their parentheses just when those don't pair up" (
+  pieces: List<Joint>,
+) {
+  signs = pieces.map(at => ["(", ")", ", "][at])
+  states = List.filled_by(signs.size, at => "s{at}{signs[at]}").join("") + "last"
+  var unpaired = signs.join("").replace(", ", "")
+  while unpaired.contains("()") { unpaired = unpaired.replace("()", "") }
+
+  declared = problem_in("feature fruit on plant: {states}\ngenus A\nspecies A b")
+  described = problem_in("genus A\nspecies A b\n {each("colour", "petals")}: {states}")
+  if unpaired.is_empty() {
+    expect declared == "" and described.contains("isn't a state")
+  } else {
+    expect declared == "5: the parentheses in '{states}' don't pair up"
+    expect described == "7: the parentheses in '{states}' don't pair up"
+  }
 }

@@ -32,6 +32,12 @@ test "a range can be written in several ways" {
   expect read_values(number(), "3 or 10+") == values.only(3) + values.between(10, values.unlimited)
 }
 
+test "a unit isn't cut up inside its parentheses either" {
+  unit = each("mm (fresh or dried)", "mm (dried, flat)", "mm (dried")
+  expect read_values(Feature { ..length(), kind: :measure(unit) }, "1 {unit} or 3 {unit}")
+    == values.only(1_000_000) + values.only(3_000_000)
+}
+
 test "a number that could be misread is refused" {
   expect mistake_in(length(), "4 cm") == "expected a number of mm, but found '4 cm'"
   expect mistake_in(Feature { ..length(), kind: :measure("m") }, "4 cm")
