@@ -71,6 +71,9 @@ None.
   may still lack a part that its inherited lines describe.
 - In a declaration, `or` separates states as a comma does, unless the text between two commas has
   `or more`, `or less` or `or fewer` in it. So `more or less round` and `two or more` are one each.
+- What's inside parentheses has no effect on the commas and `or`s outside. So
+  `pod (two or more seeds) or berry` declares two states, and a lead lists them with no comma. A unit's
+  parentheses hold it together too, but needn't pair up.
 - Case doesn't matter anywhere in a `key` line, or in a name after `--only` or `--without`. Every comma
   in the line separates two things, so a name that has a comma can only be given to `--without`.
 - A `key` line is a bad declaration if it's malformed, lists `plant` or something that isn't declared

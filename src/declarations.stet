@@ -99,6 +99,7 @@ fn misplaced_note(details: Str) -> Text? {
 }
 
 fn read_kind(keyword: Keyword, details: Str) -> Kind {
+  if keyword is :feature { syntax.check_parentheses(details) }
   if misplaced_note(details) is some(note) {
     fail Mistake { message: "notes such as '{note}' go before the colon" }
   }
@@ -119,7 +120,8 @@ fn read_kind(keyword: Keyword, details: Str) -> Kind {
 
 // "Linear or lobed" is two states, but "two or more" and "more or less round" are one each.
 fn states_in(item: Str) -> List<Text> {
-  is_one = ["more", "less", "fewer"].any(word => "{item} ".contains(" or {word} "))
+  is_one =
+    ["more", "less", "fewer"].any(word => syntax.has_outside_parentheses("{item} ", " or {word} "))
   if is_one { [item] } else { syntax.alternatives(item) }
 }
 
@@ -127,7 +129,7 @@ fn read_states(details: Str) -> List<Text> {
   states = syntax.comma_items(details).flat_map(states_in)
   var seen = Set<Text>()
   for state in states {
-    if state.is_empty() or state.has(',') {
+    if state.is_empty() or syntax.has_outside_parentheses(state, ",") {
       fail Mistake { message: "expected a list of states, as in ': red, pink, white'" }
     }
 

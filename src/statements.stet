@@ -10,14 +10,16 @@ import ./values { Range, Value, Values }
 pub fn read_values(feature: Feature, text: Str) -> Values? {
   if text.is_empty() { fail Mistake { message: "expected a value after the colon" } }
   if syntax.same_name(text, "unknown") { return none }
+  if feature.has_states() { syntax.check_parentheses(text) }
 
-  numbers = syntax.alternatives(text.replace(" or more", "+"))
   values.merged(match feature.kind {
     :part | :choice(_) => syntax.comma_items(text).flat_map(item => read_states(feature, item))
-    :count => numbers.map(range => read_range(range, read_count))
-    :measure(unit) => numbers.map(range => read_measured_range(range, unit))
+    :count => ranges_in(text).map(range => read_range(range, read_count))
+    :measure(unit) => ranges_in(text).map(range => read_measured_range(range, unit))
   })
 }
+
+fn ranges_in(text: Str) -> List<Text> { syntax.alternatives(text.replace(" or more", "+")) }
 
 // Reads states that have "or" between them. A state may have "or" in it too, so the longest one
 // wins. This works from the end, so that "two or more or less round" doesn't start with "two or

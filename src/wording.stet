@@ -2,6 +2,7 @@
 import unicode
 import ./flora { Feature, Measurement }
 import ./phrases { Limit, Phrase }
+import ./syntax
 
 pub fn lead_text(feature: Feature, lead: [Phrase]) -> Text {
   choices = lead.map(phrase => phrase_text(feature, phrase))
@@ -20,7 +21,7 @@ fn list_text(items: [Text]) -> Text {
   if others.is_empty() { return last }
 
   // Without the comma, "3 or 6 or more" would be hard to read.
-  comma = if items.any(item => item.contains(" or ")) { "," } else { "" }
+  comma = if items.any(item => syntax.has_outside_parentheses(item, " or ")) { "," } else { "" }
   "{others.join(", ")}{comma} or {last}"
 }
 
