@@ -1,5 +1,5 @@
 // Works out all that's known of a species, from its own description and what it inherits.
-import ./flora { Feature, Features, Species, absent, is_on, present }
+import ./flora { Fact, Feature, Features, Species, absent, is_on, present }
 import ./specimens { Specimen, fits, shows }
 import ./values { Values, holds }
 
@@ -40,20 +40,22 @@ spec fn is_typical(features: [Feature], description: Description, specimen: Spec
 // that the part is there, unless another statement is about the part itself.
 pub fn resolve(features: Features, name: Str, description: Description) -> Species {
   claim result.name == name
-  claim result.values.size == features.size and result.is_stated.size == features.size
-  claim every at, feature in features {
+  claim every at: Size {
     given = description.get(at)?.values
     is_implied = not description.has(at)
       and any inner, statement in description { implies(features, inner, statement, at) }
 
-    result.is_stated[at] == (given is not none)
-      and result.values[at]
-        == if is_implied { values.only(present) } else { given else feature.all_values() }
+    if result.facts.get(at) is some(fact) {
+      fact.is_stated == (given is not none)
+        and if is_implied { fact.values == values.only(present) } else { given == fact.values }
+    } else {
+      given is none and not is_implied
+    }
   }
 
   // What's filled in never excludes a specimen that has all that was written.
   claim every specimen: Specimen {
-    if is_typical(features, description, specimen) { fits(features, specimen, result.values) }
+    if is_typical(features, description, specimen) { fits(features, specimen, result) }
   }
 
   implied = all_implied_parts(features, description)
@@ -69,14 +71,26 @@ pub fn resolve(features: Features, name: Str, description: Description) -> Speci
     specimens.has_its_parts(features, specimen, at, part)
   }
 
-  Species {
-    name,
-    values: List.filled_by(features.size, at => {
-      if implied.has(at) and not description.has(at) { return values.only(present) }
-      description.get(at)?.values else features[at].all_values()
-    }),
-    is_stated: List.filled_by(features.size, at => description.get(at)?.values is not none),
+  var facts = stated_facts(description)
+  for part in implied {
+    if not description.has(part) {
+      facts[part] = Fact { values: values.only(present), is_stated: false }
+    }
   }
+
+  Species { name, facts }
+}
+
+fn stated_facts(description: Description) -> Map<Size, Fact> {
+  claim every at: Size { result.get(at)?.values == description.get(at)?.values }
+  claim every _, fact in result { fact.is_stated }
+
+  var facts = Map<Size, Fact>()
+  for at, statement in description {
+    if statement.values is some(stated) { facts[at] = Fact { values: stated, is_stated: true } }
+  }
+
+  facts
 }
 
 fn all_implied_parts(features: Features, description: Description) -> Set<Size> {

@@ -1,58 +1,81 @@
 // Finds what would tell apart the species at an ending, if only the specimen showed it.
-import ./candidates { Candidate }
-import ./flora { Feature, Features, Lack, is_missing }
-import ./specimens { can_have }
+import ./candidates { Group, has_parts }
+import ./flora { Flora, Lack, is_missing }
+import ./specimens { have_a_value_in_common }
+import ./survey { Census, is_census }
 import ./values { Value, Values, holds, share_a_value }
 
-// Says whether two descriptions both allow a feature's parts, and have no value of it in common.
-pub spec fn are_at_odds(features: [Feature], one: [Values], other: [Values], at: Int) -> Bool {
-  0 <= at < min(one.size, other.size)
-    and can_have(features, one, at)
-    and can_have(features, other, at)
-    and not share_a_value(one[at], other[at])
+// Says whether two candidates both can have a feature's parts, and have no value of it in common.
+spec fn are_at_odds(plants: Flora, group: Group, one: Size, other: Size, at: Size) -> Bool {
+  has_parts(plants, group, one, at)
+    and has_parts(plants, group, other, at)
+    and not have_a_value_in_common(plants.features, plants.species[one], plants.species[other], at)
 }
 
-pub spec fn differ_in(features: [Feature], group: [Candidate], at: Int) -> Bool {
-  any one in group {
-    any other in group { are_at_odds(features, one.values, other.values, at) }
+pub spec fn differ_in(plants: Flora, group: Group, at: Size) -> Bool {
+  any one in group.species {
+    any other in group.species { are_at_odds(plants, group, one, other, at) }
   }
 }
 
 // Returns the missing features in which some two candidates differ, in the order declared.
-pub fn among(features: Features, lacks: [Lack], group: [Candidate]) -> List<Size> {
+pub fn among(plants: Flora, lacks: [Lack], group: Group) -> List<Size> {
   claim every at: Size {
-    result.has(at) == (is_missing(features, lacks, at) and differ_in(features, group, at))
+    result.has(at) == (is_missing(plants.features, lacks, at) and differ_in(plants, group, at))
   }
 
   claim every index in 1..result.size { result[index - 1] < result[index] }
 
-  // No species differs from itself.
-  prove every one in group {
-    every set in one.values { holds(set, set[0].low) }
-  }
+  if group.species.size < 2 { return [] }
 
-  if group.size < 2 { return [] }
-
+  censuses = survey.take_censuses(plants, lacks, group, :missing)
   var found = List<Size>()
-  for at in 0..features.size {
+  for at in 0..plants.features.size {
     invariant every earlier: Size {
       found.has(earlier)
         == (earlier < at
-          and is_missing(features, lacks, earlier)
-          and differ_in(features, group, earlier))
+          and is_missing(plants.features, lacks, earlier)
+          and differ_in(plants, group, earlier))
     }
 
-    if not flora.may_ask(features, lacks, at) and any_differ(features, group, at) { found.push(at) }
+    if not flora.may_ask(plants.features, lacks, at)
+        and any_differ(plants, group, at, censuses[at]) {
+      found.push(at)
+    }
   }
 
   found
 }
 
-fn any_differ(features: Features, group: [Candidate], at: Size) -> Bool {
-  claim result == differ_in(features, group, at)
+fn any_differ(plants: Flora, group: Group, at: Size, census: Census) -> Bool {
+  proved require at < plants.features.size
+  proved require is_census(plants, group, at, census)
+  claim result == differ_in(plants, group, at)
 
-  counted = candidates.with_part(features, group, at)
-  any_disjoint(Set.of(counted.map(index => group[index].values[at])).keys())
+  // No fact differs from itself.
+  prove every fact, _ in census { holds(fact.values, fact.values[0].low) }
+
+  // Two species that differ both describe the feature, so their facts are in the census.
+  prove every one in group.species {
+    every other in group.species {
+      if are_at_odds(plants, group, one, other, at) {
+        plants.species[one].facts.get(at) is some(a)
+          and plants.species[other].facts.get(at) is some(b)
+          and census.has(a)
+          and census.has(b)
+          and not share_a_value(a.values, b.values)
+      }
+    }
+  } by {
+    (a, b) = (plants.species[one], plants.species[other])
+    if not b.facts.has(at) {
+      candidates.unknown_has_every_value(plants.features, a, b, at)
+    } else if not a.facts.has(at) {
+      candidates.unknown_has_every_value(plants.features, b, a, at)
+    }
+  }
+
+  census.size >= 2 and any_disjoint(census.keys().map(fact => fact.values))
 }
 
 fn any_disjoint(sets: [Values]) -> Bool {

@@ -18,7 +18,7 @@ fn floral_differences(descriptions: [Str]) -> Text {
   }
 
   plants = parser.parse(text)
-  found = among(plants.features, [:flowers], candidates.everyone(plants))
+  found = among(plants, [:flowers], candidates.everyone(plants))
   found.map(at => plants.features[at].name).join(", ")
 }
 

@@ -1,5 +1,5 @@
 // What a file of descriptions says, once it has been read.
-import ./values { Allowed, Value, Values }
+import ./values { Allowed, Value, Values, holds }
 
 pub type States = List<Text> where it.size > 0
 pub type Kind = part | choice(states: States) | count | measure(unit: Text)
@@ -45,7 +45,7 @@ pub fn Feature.has_states(self) -> Bool { @kind is :part | :choice(_) }
 pub fn Feature.all_values(self) -> Values {
   claim never panics
   claim every value: Value {
-    values.holds(result, value) == (not @has_states() or value < @states().size)
+    holds(result, value) == (not @has_states() or value < @states().size)
   }
 
   match @kind {
@@ -58,16 +58,42 @@ pub fn Feature.all_values(self) -> Values {
 // A measurement's value is its `units`.
 pub type Measurement = Decimal(6)
 
-// `values` has what the species may show for each feature, supposing that it has the feature's
-// part.
-pub data Species {
-  name: Text,
-  values: List<Allowed>,
-  is_stated: List<Bool>,  // Whether a description gives those values, feature by feature.
+// What a species may show for one feature, supposing that it has the feature's part.
+pub data Fact {
+  values: Allowed,
+  is_stated: Bool,  // Whether a line gives those values, and doesn't just imply them.
+}
+
+// `facts` is by the position of the feature. It leaves out those that are unknown, which in a large
+// flora is nearly all of them.
+pub data Species { name: Text, facts: Map<Size, Fact> }
+
+// Returns what the species may show for a feature. Any value fits one that's unknown.
+pub fn Species.values(self, features: [Feature], at: Size) -> Values {
+  @facts.get(at)?.values else features[at].all_values()
+}
+
+// Says whether the species may show this value of a feature.
+pub spec fn Species.allows(self, features: [Feature], at: Size, value: Int) -> Bool {
+  feature = features.get(at) else return false
+  if @facts.get(at) is some(fact) {
+    holds(fact.values, value)
+  } else {
+    holds(feature.all_values(), value)
+  }
 }
 
 // `editions` has the usual two keys, and then those that the file declares.
 pub data Flora { features: Features, species: List<Species>, editions: List<Edition> }
+  where every one in species { has_real_values(features, one) }
+
+// Says whether each of a species' facts is about a feature, and only has values that it can have.
+pub fn has_real_values(features: [Feature], species: Species) -> Bool {
+  every at, fact in species.facts {
+    at < features.size
+      and fact.values.all(range => values.includes(features[at].all_values(), range.high))
+  }
+}
 
 // Says whether a feature is on a part, or on something that's on it.
 pub spec fn is_on(features: [Feature], at: Int, outer: Int) -> Bool {

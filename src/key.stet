@@ -1,10 +1,8 @@
 // Builds a key, as a tree of paired choices.
-import ./candidates {
-  Candidate, Contrast, breadth, is_decisive, is_divided, is_possible, rules_something_out,
-}
+import ./candidates { Group, breadth, has_come_to, is_divided, is_possible, rules_something_out }
 import ./chooser { Question }
 import ./differences
-import ./flora { Feature, Features, Flora, Lack, is_missing, present }
+import ./flora { Feature, Flora, Lack, is_missing, present }
 import ./leftovers
 import ./specimens { Specimen, fits, shows, tells_apart }
 import ./values { Range, Value, Values, holds }
@@ -37,6 +35,16 @@ pub spec fn identifies(features: [Feature], key: Key, specimen: Specimen, specie
   ending_for(features, key, specimen) is some(ending) and ending.species.has(species)
 }
 
+// One of a specimen's features, and two species that it might tell apart.
+data Contrast { specimen: Specimen, feature: Size, one: Size, other: Size }
+
+// Says whether it does tell them apart.
+spec fn is_decisive(plants: Flora, contrast: Contrast) -> Bool {
+  plants.species.get(contrast.one) is some(one)
+    and plants.species.get(contrast.other) is some(other)
+    and tells_apart(plants.features, contrast.specimen, contrast.feature, one, other)
+}
+
 spec fn lists_together(features: [Feature], key: Key, contrast: Contrast) -> Bool {
   contrast.one != contrast.other
     and ending_for(features, key, contrast.specimen) is some(ending)
@@ -64,20 +72,20 @@ pub spec fn couplet_count(key: Key) -> Int {
 }
 
 // Says whether this is the key that asks every question there is to ask, with no limit.
-spec fn is_whole(features: Features, lacks: [Lack], group: [Candidate], key: Key) -> Bool {
+spec fn is_whole(plants: Flora, lacks: [Lack], group: Group, key: Key) -> Bool {
   match key {
-    :ending(ending) => next_question(features, lacks, group) is none
-      and ending.species == group.map(each => each.species)
-      and ending.differences == differences.among(features, lacks, group)
+    :ending(ending) => next_question(plants, lacks, group) is none
+      and ending.species == group.species
+      and ending.differences == differences.among(plants, lacks, group)
     :couplet(at, first, second) => {
-      question = next_question(features, lacks, group) else return false
-      one = branch(features, group, question.feature, question.first)
-      other = branch(features, group, question.feature, values.outside(question.first))
+      question = next_question(plants, lacks, group) else return false
+      one = branch(plants, group, question.feature, question.first)
+      other = branch(plants, group, question.feature, values.outside(question.first))
       at == question.feature
         and first.values == one.values
         and second.values == other.values
-        and is_whole(features, lacks, one.group, first.next)
-        and is_whole(features, lacks, other.group, second.next)
+        and is_whole(plants, lacks, one.group, first.next)
+        and is_whole(plants, lacks, other.group, second.next)
     }
   }
 }
@@ -93,13 +101,10 @@ pub fn build(plants: Flora, lacks: [Lack], limit: Limit) -> Key? {
   claim if result is some(key) { couplet_count(key) <= limit }
 
   // The limit only decides whether the key is made.
-  claim if result is some(key) {
-    is_whole(plants.features, lacks, candidates.everyone(plants), key)
-  }
+  claim if result is some(key) { is_whole(plants, lacks, candidates.everyone(plants), key) }
 
   claim every key: Key {
-    if is_whole(plants.features, lacks, candidates.everyone(plants), key)
-        and couplet_count(key) <= limit {
+    if is_whole(plants, lacks, candidates.everyone(plants), key) and couplet_count(key) <= limit {
       result == key
     }
   }
@@ -113,7 +118,7 @@ pub fn build(plants: Flora, lacks: [Lack], limit: Limit) -> Key? {
     every at, species in plants.species {
       if result is some(key)
           and is_for(plants.features, lacks, specimen)
-          and fits(plants.features, specimen, species.values) {
+          and fits(plants.features, specimen, species) {
         identifies(plants.features, key, specimen, at)
       }
     }
@@ -123,153 +128,137 @@ pub fn build(plants: Flora, lacks: [Lack], limit: Limit) -> Key? {
   claim every contrast: Contrast {
     if result is some(key)
         and not is_missing(plants.features, lacks, contrast.feature)
-        and plants.species.get(contrast.one) is some(one)
-        and plants.species.get(contrast.other) is some(other)
-        and tells_apart(
-          plants.features, contrast.specimen, contrast.feature, one.values, one.is_stated,
-          other.values,
-        ) {
+        and is_decisive(plants, contrast) {
       not lists_together(plants.features, key, contrast)
     }
   }
 
   var room: Room = limit
-  grow(plants.features, lacks, candidates.everyone(plants), edit room)
+  grow(plants, lacks, candidates.everyone(plants), edit room)
 }
 
 // How many more couplets the key may have.
 type Room = Int where it >= 0
 
-fn grow(features: Features, lacks: [Lack], take group: List<Candidate>, edit room: Room) -> Key? {
-  decreases breadth(group, features.size)
+fn grow(plants: Flora, lacks: [Lack], take group: Group, edit room: Room) -> Key? {
+  decreases breadth(group, plants.features.size)
   claim if result is some(key) { room == old room - couplet_count(key) }
-  claim if result is some(key) { is_whole(features, lacks, old group, key) }
+  claim if result is some(key) { is_whole(plants, lacks, old group, key) }
   claim every key: Key {
-    if is_whole(features, lacks, old group, key) and couplet_count(key) <= old room {
-      result == key
-    }
+    if is_whole(plants, lacks, old group, key) and couplet_count(key) <= old room { result == key }
   }
 
   claim every at: Size {
-    if result is some(key) and asks_about(key, at) { not is_missing(features, lacks, at) }
+    if result is some(key) and asks_about(key, at) { not is_missing(plants.features, lacks, at) }
   }
 
   claim every specimen: Specimen {
     every species: Size {
       if result is some(key)
-          and is_for(features, lacks, specimen)
-          and is_possible(features, old group, specimen, species) {
-        identifies(features, key, specimen, species)
+          and is_for(plants.features, lacks, specimen)
+          and is_possible(plants, old group, specimen, species) {
+        identifies(plants.features, key, specimen, species)
       }
     }
   }
 
   claim every contrast: Contrast {
     if result is some(key)
-        and not is_missing(features, lacks, contrast.feature)
-        and is_decisive(features, old group, contrast) {
-      not lists_together(features, key, contrast)
+        and not is_missing(plants.features, lacks, contrast.feature)
+        and is_decisive(plants, contrast)
+        and has_come_to(plants.features, old group, contrast.specimen) {
+      not lists_together(plants.features, key, contrast)
     }
   }
 
   question =
-    next_question(features, lacks, group) else return :ending(ending_with(features, lacks, group))
+    next_question(plants, lacks, group) else return :ending(ending_with(plants, lacks, group))
   if room == 0 { return none }
   room -= 1
 
-  first = branch(features, group, question.feature, question.first)
-  second = branch(features, group, question.feature, values.outside(question.first))
+  first = branch(plants, group, question.feature, question.first)
+  second = branch(plants, group, question.feature, values.outside(question.first))
 
-  // Otherwise a deep key would hold a copy of the descriptions at each level.
+  // Otherwise a deep key would hold one more group at each level.
   drop(group)
 
   :couplet(
     question.feature,
-    Lead { values: first.values, next: try grow(features, lacks, take first.group, edit room) },
-    Lead { values: second.values, next: try grow(features, lacks, take second.group, edit room) },
+    Lead { values: first.values, next: try grow(plants, lacks, take first.group, edit room) },
+    Lead { values: second.values, next: try grow(plants, lacks, take second.group, edit room) },
   )
 }
 
-fn ending_with(features: Features, lacks: [Lack], group: [Candidate]) -> Ending {
-  Ending {
-    species: group.map(each => each.species),
-    differences: differences.among(features, lacks, group),
-  }
+fn ending_with(plants: Flora, lacks: [Lack], group: Group) -> Ending {
+  Ending { species: group.species, differences: differences.among(plants, lacks, group) }
 }
 
 // A question that ruled nothing out would be asked again and again, so the chooser's is checked.
-fn next_question(features: Features, lacks: [Lack], group: [Candidate]) -> Question? {
+fn next_question(plants: Flora, lacks: [Lack], group: Group) -> Question? {
   claim if result is some(question) {
-    question.feature < features.size
-      and not is_missing(features, lacks, question.feature)
-      and is_divided(group, question.feature, question.first)
+    question.feature < plants.features.size
+      and not is_missing(plants.features, lacks, question.feature)
+      and is_divided(plants, group, question.feature, question.first)
   }
 
-  if chooser.choose(features, lacks, group) is some(wanted) {
-    question = askable(features, group, wanted)
-    if candidates.divides(group, question.feature, question.first) { return question }
+  if chooser.choose(plants, lacks, group) is some(wanted) {
+    question = askable(plants, group, wanted)
+    if candidates.divides(plants, group, question.feature, question.first) { return question }
   }
 
-  askable(features, group, try leftovers.question(features, lacks, group))
+  askable(plants, group, try leftovers.question(plants, lacks, group))
 }
 
 // If the question's part may be missing, this asks whether it's there instead.
-fn askable(features: Features, group: [Candidate], wanted: Question) -> Question {
-  part = candidates.unconfirmed_part(features, group, wanted.feature) else return wanted
+fn askable(plants: Flora, group: Group, wanted: Question) -> Question {
+  part = candidates.unconfirmed_part(plants, group, wanted.feature) else return wanted
   Question { feature: part, first: values.only(present) }
 }
 
 // A lead's values, and the candidates that it still has to key out.
-data Branch { values: Values, group: List<Candidate> }
+data Branch { values: Values, group: Group }
 
 // Takes the candidates that can have one of the offered values, so a variable species goes down
 // both leads. The lead only lists the values that they can have, except that a measurement's is
 // left open.
-fn branch(features: Features, group: [Candidate], at: Size, offered: [Range]) -> Branch {
+fn branch(plants: Flora, group: Group, at: Size, offered: [Range]) -> Branch {
   claim every value: Value {
     if holds(result.values, value) { holds(offered, value) }
   }
 
   claim every specimen: Specimen {
     every species: Size {
-      if is_possible(features, group, specimen, species)
-          and shows(features, specimen, at)
+      if is_possible(plants, group, specimen, species)
+          and shows(plants.features, specimen, at)
           and holds(offered, specimen.values[at]) {
         holds(result.values, specimen.values[at])
-          and is_possible(features, result.group, specimen, species)
+          and is_possible(plants, result.group, specimen, species)
       }
     }
   }
 
-  claim every contrast: Contrast {
-    if is_decisive(features, group, contrast)
-        and shows(features, contrast.specimen, at)
-        and holds(result.values, contrast.specimen.values[at]) {
-      is_decisive(features, result.group, contrast)
+  claim every specimen: Specimen {
+    if has_come_to(plants.features, group, specimen)
+        and shows(plants.features, specimen, at)
+        and holds(result.values, specimen.values[at]) {
+      has_come_to(plants.features, result.group, specimen)
     }
   }
 
-  claim if rules_something_out(group, at, offered) {
-    breadth(result.group, features.size) < breadth(group, features.size)
+  claim if rules_something_out(plants, group, at, offered) {
+    breadth(result.group, plants.features.size) < breadth(group, plants.features.size)
   }
 
-  left = candidates.narrowed(group, at, offered)
-  prove if at < features.size and rules_something_out(group, at, offered) {
-    breadth(left, features.size) < breadth(group, features.size)
+  left = candidates.narrowed(plants, group, at, offered)
+  prove if rules_something_out(plants, group, at, offered) {
+    breadth(left, plants.features.size) < breadth(group, plants.features.size)
   } by {
-    candidates.breadth_falls(group, at, offered, left, features.size)
+    candidates.breadth_falls(plants, group, at, offered, left)
   }
 
-  prove every contrast: Contrast {
-    if is_decisive(features, group, contrast)
-        and shows(features, contrast.specimen, at)
-        and holds(offered, contrast.specimen.values[at]) {
-      is_decisive(features, left, contrast)
-    }
-  } by {
-    candidates.stays_decisive(features, group, at, offered, left, contrast)
+  if plants.features[at].kind is :measure(_) { return Branch { values: offered, group: left } }
+  Branch {
+    values: values.common(offered, candidates.possible_values(plants, group, at)),
+    group: left,
   }
-
-  if features[at].kind is :measure(_) { return Branch { values: offered, group: left } }
-  Branch { values: values.common(offered, candidates.possible_values(group, at)), group: left }
 }

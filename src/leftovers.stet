@@ -1,46 +1,57 @@
 // Decides whether candidates may be listed together. The chooser looks for good questions, and this
 // finds any that are still needed once it has none to offer.
-import ./candidates { Candidate, allows, is_divided }
-import ./chooser { Question }
-import ./flora { Feature, Features, Lack, is_missing }
-import ./specimens { Specimen, can_have, tells_apart }
-import ./values { Allowed, Value, Values, holds, share_a_value }
+part proofs/leftovers
 
-// Says whether a feature tells no two candidates apart, whatever the specimen.
-pub spec fn is_settled(features: [Feature], group: [Candidate], at: Int) -> Bool {
-  every one in group {
-    every other in group {
+import ./candidates { Group, allows, has_come_to, has_parts, is_divided }
+import ./chooser { Question }
+import ./flora { Fact, Flora, Lack, is_missing }
+import ./specimens { Specimen, tells_apart }
+import ./survey { Census, has_fact, is_census }
+import ./values { Value, Values, holds, share_a_value }
+
+// Says whether a feature tells no two candidates apart, whatever specimen has come this far.
+pub spec fn is_settled(plants: Flora, group: Group, at: Size) -> Bool {
+  every one in group.species {
+    every other in group.species {
       every specimen: Specimen {
-        not tells_apart(features, specimen, at, one.values, one.is_stated, other.values)
+        if has_come_to(plants.features, group, specimen)
+            and plants.species.get(one) is some(a)
+            and plants.species.get(other) is some(b)
+            and one != other {
+          not tells_apart(plants.features, specimen, at, a, b)
+        }
       }
     }
   }
 }
 
 // Returns a question that can rule out a candidate, about the easiest feature that has one.
-pub fn question(features: Features, lacks: [Lack], group: [Candidate]) -> Question? {
+pub fn question(plants: Flora, lacks: [Lack], group: Group) -> Question? {
   claim if result is some(found) {
-    not is_missing(features, lacks, found.feature)
-      and found.feature < features.size
-      and is_divided(group, found.feature, found.first)
-      and any candidate in group { can_have(features, candidate.values, found.feature) }
+    not is_missing(plants.features, lacks, found.feature)
+      and found.feature < plants.features.size
+      and is_divided(plants, group, found.feature, found.first)
+      and any species in group.species { has_parts(plants, group, species, found.feature) }
   }
 
-  claim if result is none and group.size >= 2 {
-    every at in 0..features.size {
-      if not is_missing(features, lacks, at) { is_settled(features, group, at) }
+  claim if result is none {
+    every at in 0..plants.features.size {
+      if not is_missing(plants.features, lacks, at) { is_settled(plants, group, at) }
     }
   }
 
-  if group.size < 2 { return none }
+  if group.species.size < 2 { return none }
 
+  features = plants.features
+  censuses = survey.take_censuses(plants, lacks, group, :askable)
   var best: Question? = none
   for at, feature in features {
     if best is some(found) and features[found.feature].ease.effort <= feature.ease.effort {
       continue
     }
 
-    if flora.may_ask(features, lacks, at) and ruling_lead(features, group, at) is some(first) {
+    if flora.may_ask(features, lacks, at)
+        and ruling_lead(plants, group, at, censuses[at]) is some(first) {
       best = Question { feature: at, first }
     }
   }
@@ -48,63 +59,84 @@ pub fn question(features: Features, lacks: [Lack], group: [Candidate]) -> Questi
   best
 }
 
-// What a candidate says of one feature.
-data Entry { values: Allowed, is_stated: Bool }
-
-fn Entry.of(candidate: Candidate, at: Size) -> Entry {
-  Entry { values: candidate.values[at], is_stated: candidate.is_stated[at] }
-}
-
 // To follow up every partial overlap between numbers would make a key hundreds of times longer.
-fn Entry.rules_out(self, other: Entry, has_states: Bool) -> Bool {
+fn rules_out(one: Fact, other: Fact, has_states: Bool) -> Bool {
   claim if result {
-    any value: Value { holds(@values, value) and not holds(other.values, value) }
+    any value: Value { holds(one.values, value) and not holds(other.values, value) }
   }
 
-  claim if not result { share_a_value(@values, other.values) }
-  claim if not result and has_states and @is_stated {
+  claim if not result { share_a_value(one.values, other.values) }
+  claim if not result and has_states and one.is_stated {
     every value: Value {
-      if holds(@values, value) { holds(other.values, value) }
+      if holds(one.values, value) { holds(other.values, value) }
     }
   }
 
-  if not values.overlap(@values, other.values) { return true }
-  has_states and @is_stated and values.overlap(@values, values.outside(other.values))
+  if not values.overlap(one.values, other.values) { return true }
+  has_states and one.is_stated and values.overlap(one.values, values.outside(other.values))
 }
 
 // Returns a lead that's true of one candidate's values, or some of them, and of none of another's.
-fn ruling_lead(features: Features, group: [Candidate], at: Size) -> Values? {
-  claim if result is none { is_settled(features, group, at) }
+fn ruling_lead(plants: Flora, group: Group, at: Size, census: Census) -> Values? {
+  proved require at < plants.features.size and is_census(plants, group, at, census)
+  claim if result is none { is_settled(plants, group, at) }
   claim if result is some(lead) {
-    is_divided(group, at, lead)
-      and any candidate in group { can_have(features, candidate.values, at) }
+    is_divided(plants, group, at, lead)
+      and any species in group.species { has_parts(plants, group, species, at) }
   }
 
-  entries = distinct_entries(features, group, at)
-  has_states = features[at].has_states()
-  other = try entries.first_where(other => entries.any(one => one.rules_out(other, has_states)))
+  other = ruled_out(group, at, census, plants.features[at].has_states()) else {
+    proof settles(plants, group, at, census)
+    return none
+  }
+
   prove holds(other.values, other.values[0].low)
+  prove every fact, _ in census {
+    every value: Value {
+      if holds(fact.values, value) and group.leaves(at, value) { allows(plants, group, at, value) }
+    }
+  }
 
   values.outside(other.values)
 }
 
-// Thousands of species may overlap, but few of their entries differ.
-fn distinct_entries(features: Features, group: [Candidate], at: Size) -> List<Entry> {
-  claim every candidate in group {
-    if can_have(features, candidate.values, at) {
-      at < candidate.values.size
-        and at < candidate.is_stated.size
-        and result.has(Entry.of(candidate, at))
+// Says whether no fact in a census rules out another, once the leads so far are taken into account.
+spec fn all_agree(group: Group, at: Size, census: Census, has_states: Bool) -> Bool {
+  every one, _ in census {
+    every other, _ in census {
+      share_a_value(one.values, other.values) and every value: Value {
+        if has_states and one.is_stated and holds(one.values, value) and group.leaves(at, value) {
+          holds(other.values, value)
+        }
+      }
+    }
+  }
+}
+
+// Returns what's left of the first fact that another one rules out.
+fn ruled_out(group: Group, at: Size, census: Census, has_states: Bool) -> Fact? {
+  claim if result is none { all_agree(group, at, census, has_states) }
+  claim if result is some(other) {
+    (any whole, _ in census { survey.reduces(group, at, whole, other) }) and any one, _ in census {
+      any value: Value {
+        holds(one.values, value) and group.leaves(at, value) and not holds(other.values, value)
+      }
     }
   }
 
-  claim every entry in result {
-    any candidate in group {
-      can_have(features, candidate.values, at)
-        and at < candidate.values.size
-        and entry.values == candidate.values[at]
+  // No fact rules itself out.
+  prove every fact, _ in census { holds(fact.values, fact.values[0].low) }
+  if census.size < 2 { return none }
+
+  left = survey.facts_left(group, at, census)
+  found: read Fact? = left.first_where(other => left.any(one => rules_out(one, other, has_states)))
+  prove every one in left {
+    every other in left {
+      if found is none {
+        not rules_out(one, other, has_states) and share_a_value(one.values, other.values)
+      }
     }
   }
 
-  Set.of(candidates.with_part(features, group, at).map(index => Entry.of(group[index], at))).keys()
+  found
 }

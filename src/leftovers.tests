@@ -18,7 +18,7 @@ fn asked_about(descriptions: [Str], lacks: [Lack] = []) -> Text? {
   }
 
   plants = parser.parse(text)
-  found = try question(plants.features, lacks, candidates.everyone(plants))
+  found = try question(plants, lacks, candidates.everyone(plants))
   plants.features[found.feature].name
 }
 

@@ -1,7 +1,7 @@
 // Returns how a key would write these names, in this order. A name may be repeated.
 fn shortened(names: [Str]) -> List<Text> {
   distinct = Set.of(names.map(name => "{name}")).keys()
-  species = distinct.map(name => Species { name, values: [], is_stated: [] })
+  species = distinct.map(name => Species { name, facts: Map() })
   var writer = Writer.new(species, :short), written = List<Text>()
   for name in names {
     written.push(writer.write(distinct.find_where(other => other == name) else panic("it's there")))

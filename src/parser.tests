@@ -14,7 +14,10 @@ const glossary = """
 
   """
 
-fn values_in(lines: Str) -> List<Values> { parse(glossary + lines).species[0].values }
+fn values_in(lines: Str) -> List<Values> {
+  plants = parse(glossary + lines)
+  List.filled_by(plants.features.size, at => plants.species[0].values(plants.features, at))
+}
 
 fn problems_in(input: [u8]) -> List<Text> {
   _ = parse(input) catch invalid { return invalid.problems.map(p => "{p.line}: {p.message}") }
@@ -33,7 +36,7 @@ test "a species has its genus's features, except where it says otherwise" {
 test "a species takes nothing from another species or another genus" {
   flora = parse(glossary + "genus A\n number: 5\nspecies A b\n number: 4\ngenus B\nspecies A c")
   expect flora.species.map(species => species.name) == ["A b", "A c"]
-  expect flora.species[1].values[3] == values.only(5)
+  expect flora.species[1].values(flora.features, 3) == values.only(5)
 }
 
 // Most names extend an earlier one by a few words, which may or may not start with a rank.
@@ -221,7 +224,7 @@ test "states are read just as they're declared, however a description joins them
   declaration = "feature shape on plant: {usual_states.join(", ")}"
   plants = parse("{declaration}\ngenus A\nspecies A b\n shape: {text}{usual_states[last]}")
   expect plants.features[0].states().join("|") == usual_states.join("|")
-  expect plants.species[0].values[0] == expected
+  expect plants.species[0].values(plants.features, 0) == expected
 }
 
 const remark_pieces = [" dry", ",", " or", " more", " fewer", ",thin", " (red, or green)", " ()"]
@@ -244,7 +247,7 @@ test "whatever is in a state's parentheses, it's read and printed whole" (
     """)
 
   fruit = plants.features[0]
-  lead = phrases.for_lead(fruit.kind, plants.species[0].values[0])
+  lead = phrases.for_lead(fruit.kind, plants.species[0].values(plants.features, 0))
   expect fruit.states() == [nut, berry, pod]
   expect wording.lead_text(fruit, lead) == "Fruit: {nut} or {pod}"
 }

@@ -1,6 +1,6 @@
 // What it means for a specimen to fit a description. Only claims use this.
-import ./flora { Feature, Lack, is_lacked, is_missing, is_on, present }
-import ./values { Value, Values, holds, share_a_value }
+import ./flora { Feature, Lack, Species, is_lacked, is_missing, is_on, present }
+import ./values { Value }
 
 // It has a value for each feature. A value means nothing if the specimen doesn't show that feature.
 pub data Specimen {
@@ -28,38 +28,46 @@ pub proof fn has_its_parts(features: [Feature], specimen: Specimen, at: Int, par
 }
 
 // Says whether each feature that the specimen shows has one of the described values.
-pub spec fn fits(features: [Feature], specimen: Specimen, described: [Values]) -> Bool {
-  specimen.values.size == features.size
-    and described.size == features.size
-    and every at in 0..features.size {
-      if shows(features, specimen, at) { holds(described[at], specimen.values[at]) }
-    }
-}
-
-// Says whether a description allows the part that a feature is on, and each part that that's on.
-pub spec fn can_have(features: [Feature], described: [Values], at: Int) -> Bool {
-  every part: Size {
-    if is_on(features, at, part) { part < described.size and holds(described[part], present) }
+pub spec fn fits(features: [Feature], specimen: Specimen, species: Species) -> Bool {
+  specimen.values.size == features.size and every at in 0..features.size {
+    if shows(features, specimen, at) { species.allows(features, at, specimen.values[at]) }
   }
 }
 
-// Says whether one of the specimen's features tells two descriptions apart, as rule 4 in NOTES.md
-// has it. `is_stated` is about the first one.
+// Says whether a description allows the part that a feature is on, and each part that that's on.
+pub spec fn can_have(features: [Feature], species: Species, at: Size) -> Bool {
+  every part: Size {
+    if is_on(features, at, part) { species.allows(features, part, present) }
+  }
+}
+
+pub spec fn have_a_value_in_common(
+  features: [Feature],
+  one: Species,
+  other: Species,
+  at: Size,
+) -> Bool {
+  any value: Value {
+    one.allows(features, at, value) and other.allows(features, at, value)
+  }
+}
+
+// Says whether one of the specimen's features tells two species apart, as rule 4 in NOTES.md has
+// it.
 pub spec fn tells_apart(
   features: [Feature],
   specimen: Specimen,
-  at: Int,
-  one: [Values],
-  is_stated: [Bool],
-  other: [Values],
+  at: Size,
+  one: Species,
+  other: Species,
 ) -> Bool {
-  if not 0 <= at < min(one.size, other.size) or not shows(features, specimen, at) { return false }
+  if not shows(features, specimen, at) { return false }
   if not can_have(features, one, at) or not can_have(features, other, at) { return false }
-  if not share_a_value(one[at], other[at]) { return true }
+  if not have_a_value_in_common(features, one, other, at) { return true }
 
   seen = specimen.values[at]
   features[at].kind is :part | :choice(_)
-    and is_stated.get(at) == true
-    and holds(one[at], seen)
-    and not holds(other[at], seen)
+    and one.facts.get(at)?.is_stated == true
+    and one.allows(features, at, seen)
+    and not other.allows(features, at, seen)
 }
