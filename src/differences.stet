@@ -66,13 +66,6 @@ fn any_differ(plants: Flora, group: Group, at: Size, census: Census) -> Bool {
           and not share_a_value(a.values, b.values)
       }
     }
-  } by {
-    (a, b) = (plants.species[one], plants.species[other])
-    if not b.facts.has(at) {
-      candidates.unknown_has_every_value(plants.features, a, b, at)
-    } else if not a.facts.has(at) {
-      candidates.unknown_has_every_value(plants.features, b, a, at)
-    }
   }
 
   census.size >= 2 and any_disjoint(census.keys().map(fact => fact.values))

@@ -90,12 +90,8 @@ fn ruling_lead(plants: Flora, group: Group, at: Size, census: Census) -> Values?
     return none
   }
 
+  // The other lead is true of some value, as a fact always has one.
   prove holds(other.values, other.values[0].low)
-  prove every fact, _ in census {
-    every value: Value {
-      if holds(fact.values, value) and group.leaves(at, value) { allows(plants, group, at, value) }
-    }
-  }
 
   values.outside(other.values)
 }
@@ -130,6 +126,8 @@ fn ruled_out(group: Group, at: Size, census: Census, has_states: Bool) -> Fact? 
 
   left = survey.facts_left(group, at, census)
   found: read Fact? = left.first_where(other => left.any(one => rules_out(one, other, has_states)))
+
+  // If it finds none, every two share a value, which is still theirs without the leads.
   prove every one in left {
     every other in left {
       if found is none {

@@ -73,7 +73,6 @@ fn add_to_censuses(
 
   facts = plants.species[species].facts
   for at, fact in facts {
-    invariant censuses.size == (old censuses).size
     invariant every feature, census in censuses {
       every known: Fact {
         census.has(known)

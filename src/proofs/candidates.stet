@@ -42,8 +42,6 @@ pub proof fn unknown_has_every_value(
 
   claim have_a_value_in_common(features, one, unknown, at)
   claim have_a_value_in_common(features, unknown, one, at)
-
-  prove one.allows(features, at, one.facts.get(at).map(fact => fact.values[0].low) else 0)
 }
 
 // The leads so far haven't ruled out a part that the specimen has.

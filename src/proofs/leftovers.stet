@@ -25,6 +25,8 @@ proof fn settles(plants: Flora, group: Group, at: Size, census: Census) {
       candidates.unknown_has_every_value(plants.features, b, a, at)
     } else if tells_apart(plants.features, specimen, at, a, b) {
       candidates.leaves_its_parts(plants.features, group, specimen, at)
+
+      // So both candidates count, and their facts are among those that agree.
       prove has_fact(plants, group, one, at, a.facts[at]) and census.has(a.facts[at])
       prove has_fact(plants, group, other, at, b.facts[at]) and census.has(b.facts[at])
     }
