@@ -1,4 +1,3 @@
-import arrays
 import random
 import ./flora { absent, present }
 import ./phrases
@@ -236,14 +235,14 @@ test "whatever is in a state's parentheses, it's read and printed whole" (
   remarks: [List<RemarkPiece>; 3],
   joints: [Joint; 3],
 ) {
-  [a, b, c] = arrays.map(remarks, pieces => pieces.map(at => remark_pieces[at]).join(""))
-  [nut, berry, pod] = ["nut ({a})", "({b}) berry", "pod ({c}) with wings"]
-  [first, second, third] = arrays.map(joints, at => [", ", " or ", ", or "][at])
+  inside = remarks.map(pieces => pieces.map(at => remark_pieces[at]).join(""))
+  (nut, berry, pod) = ("nut ({inside[0]})", "({inside[1]}) berry", "pod ({inside[2]}) with wings")
+  between = joints.map(at => [", ", " or ", ", or "][at])
   plants = parse("""
-    feature fruit on plant: {nut}{first}{berry}{second}{pod}
+    feature fruit on plant: {nut}{between[0]}{berry}{between[1]}{pod}
     genus A
     species A b
-      fruit: {pod}{third}{nut}
+      fruit: {pod}{between[2]}{nut}
     """)
 
   fruit = plants.features[0]
