@@ -86,8 +86,8 @@ None.
   about an absent part are only reported once the rest of the file has no mistakes.
 - Mistakes are reported first, then an unknown name after `--only` or `--without`, which is a wrong
   option, and then a key that's too long. If several keys are, the message names the first.
-- A runaway key for 200 genera of ten species, each with a few features of its own, is refused within
-  30 seconds and 1 GB. So is one for 500 genera, with `--max-couplets 100`.
+- A runaway key for 200 genera of ten species, each with two leaf features of its own, is refused
+  within 30 seconds and 1 GB. So is one for 500 genera, with `--only flowerless --max-couplets 100`.
 - The N of `--max-couplets` is written in digits alone, and can be as large as I like.
 - A genus that has no species is left out of the keys, without a warning.
 - Names that share an ending are sorted by their characters' codes, so `Z` is before `a`, and `z`
