@@ -529,7 +529,7 @@ fn letter_of(name: Str) -> Text {
 
 fn short_form(name: Str) -> Text { name.replace(genus_of(name), "{letter_of(name)}.") }
 
-// Shortens the names in printed keys by hand, following NOTES.md, and leaves all else as it is.
+// Shortens the names in printed keys by hand, following README.md, and leaves all else as it is.
 fn shortened_by_hand(keys: Str, everyone: [Text]) -> Text {
   var text = "", above = List<Text>()
   for line in keys.lines() {
