@@ -1,6 +1,8 @@
 // These tests run the real main on a simulated machine.
 import server/scenarios { CommandResult, run_command, start_command }
 
+with scenarios
+
 const violets = """
   part flowers on plant
   part petals on flowers
@@ -35,79 +37,83 @@ const both_keys = main_key + "\n\n" + flowerless_key
 const meadow: Str = embed "../examples/meadow.flora"
 const meadow_keys: Str = embed "../examples/meadow.key"
 
-fn with_tool(scene: fn()) {
-  bad = violets + "\n  scent: sweet\n  petals: some"
-  scenarios.run(main, autostart: false, files: [("violets", violets), ("bad", bad)], scene)
-}
+const bad = violets + "\n  scent: sweet\n  petals: some"
+const violet_files: [(Str, [u8])] = [("violets", violets), ("bad", bad)]
 
-test "descriptions come from a file or from standard input" with scenarios {
-  with_tool(() => {
-    expect run_command("violets") == CommandResult { stdout: both_keys }
-    expect run_command("", input: violets) == CommandResult { stdout: both_keys }
-    expect run_command("-", input: violets) == CommandResult { stdout: both_keys }
+// Runs the tool once, on a machine that has just these files.
+fn run_tool(options: Str, input: Str = "", files: [(Str, [u8])] = []) -> CommandResult {
+  var run = CommandResult {}
+  scenarios.run(main, autostart: false, files: files, () => {
+    run = run_command(options, input: input)
   })
+
+  run
 }
 
-test "the example's keys are as they're saved" with scenarios {
-  with_tool(() => {
-    expect run_command("", input: meadow) == CommandResult { stdout: meadow_keys }
-  })
+// Returns what the tool prints, having checked that it succeeds with no message.
+fn output_of(options: Str, input: Str = "", files: [(Str, [u8])] = []) -> Text {
+  run = run_tool(options, input, files)
+  expect run.exit_code == 0 and run.stderr == ""
+  run.stdout
 }
 
-test "either key can be printed alone" with scenarios {
-  with_tool(() => {
-    expect run_command("--only main violets") == CommandResult { stdout: main_key }
-    expect run_command("--only flowerless violets") == CommandResult { stdout: flowerless_key }
-  })
+// Returns the tool's messages, having checked that it exits with 1 and prints no key.
+fn mistakes_reported(options: Str, input: Str = "", files: [(Str, [u8])] = []) -> Text {
+  run = run_tool(options, input, files)
+  expect run.exit_code == 1 and run.stdout == ""
+  run.stderr
 }
 
-test "a key that asks nothing about flowers isn't printed twice" with scenarios {
-  with_tool(() => {
-    expect run_command("", input: violets.replace("flowers", "shoots")).stdout
-      == main_key
-        + "\n\nKEY TO SPECIMENS WITHOUT FLOWERS\n\n"
-        + "The main key asks nothing about flowers, so use that.\n"
-  })
+// Returns the main key's couplets, as the tool prints them.
+fn main_couplets(descriptions: Str) -> Text {
+  output_of("--only main", descriptions).strip_prefix(main_heading)
+    else panic("the key has no heading")
 }
 
-test "mistakes are reported with their lines, and no key is printed" with scenarios {
-  with_tool(() => {
-    expect run_command("bad") == CommandResult {
-      exit_code: 1,
-      stderr: "bad:9: 'scent' isn't declared above\n"
-        + "bad:10: 'some' isn't a state of petals: present, absent\n",
-    }
-
-    expect run_command("", input: "")
-      == CommandResult { exit_code: 1, stderr: "standard input:1: the file describes no species\n" }
-  })
+test "descriptions come from a file or from standard input" {
+  expect output_of("violets", files: violet_files) == both_keys
+  expect output_of("", violets) == both_keys
+  expect output_of("-", violets) == both_keys
 }
 
-test "a missing file or a wrong option exits with 2" with scenarios {
-  with_tool(() => {
-    expect run_command("x")
-      == CommandResult { exit_code: 2, stderr: "florakey: \"x\": no such file or folder\n" }
-    expect run_command("--colour").exit_code == 2
-    expect run_command("--help").stdout.contains("usage")
-  })
+test "the example's keys are as they're saved" { expect output_of("", meadow) == meadow_keys }
+
+test "either key can be printed alone" {
+  expect output_of("--only main violets", files: violet_files) == main_key
+  expect output_of("--only flowerless violets", files: violet_files) == flowerless_key
 }
 
-test "a reader that goes away ends the tool with 141" with scenarios {
-  with_tool(() => {
+test "a key that asks nothing about flowers isn't printed twice" {
+  expect output_of("", violets.replace("flowers", "shoots"))
+    == main_key
+      + "\n\nKEY TO SPECIMENS WITHOUT FLOWERS\n\n"
+      + "The main key asks nothing about flowers, so use that.\n"
+}
+
+test "mistakes are reported with their lines, and no key is printed" {
+  expect mistakes_reported("bad", files: violet_files)
+    == "bad:9: 'scent' isn't declared above\n"
+      + "bad:10: 'some' isn't a state of petals: present, absent\n"
+
+  expect mistakes_reported("", "") == "standard input:1: the file describes no species\n"
+}
+
+test "a missing file or a wrong option exits with 2" {
+  expect run_tool("x", files: violet_files)
+    == CommandResult { exit_code: 2, stderr: "florakey: \"x\": no such file or folder\n" }
+  expect run_tool("--colour").exit_code == 2
+  expect run_tool("--help").stdout.contains("usage")
+}
+
+test "a reader that goes away ends the tool with 141" {
+  scenarios.run(main, autostart: false, files: violet_files, () => {
     process = start_command("violets")
     process.close_output()
     expect process.wait_for_exit(1m) == 141
   })
 }
 
-// Returns the main key's couplets, as the tool prints them.
-fn main_couplets(descriptions: Str) -> Text {
-  run = run_command("--only main", input: descriptions)
-  expect run.exit_code == 0 and run.stderr == ""
-  run.stdout.strip_prefix(main_heading) else panic("the key has no heading")
-}
-
-test "a species that nobody has measured doesn't hide the question" with scenarios {
+test "a species that nobody has measured doesn't hide the question" {
   descriptions = """
     measure petal length on plant (easy): mm
     genus Geranium
@@ -131,10 +137,10 @@ test "a species that nobody has measured doesn't hide the question" with scenari
 
     """
 
-  with_tool(() => { expect main_couplets(descriptions) == couplets })
+  expect main_couplets(descriptions) == couplets
 }
 
-test "species with the same range are split off together" with scenarios {
+test "species with the same range are split off together" {
   descriptions = """
     measure petal length on plant (easy): mm
     genus Viola
@@ -162,10 +168,10 @@ test "species with the same range are split off together" with scenarios {
 
     """
 
-  with_tool(() => { expect main_couplets(descriptions) == couplets })
+  expect main_couplets(descriptions) == couplets
 }
 
-test "a range with no end is split off by however few numbers" with scenarios {
+test "a range with no end is split off by however few numbers" {
   descriptions = """
     count stamens on plant
     genus Ranunculus
@@ -182,10 +188,10 @@ test "a range with no end is split off by however few numbers" with scenarios {
 
     """
 
-  with_tool(() => { expect main_couplets(descriptions) == couplets })
+  expect main_couplets(descriptions) == couplets
 }
 
-test "a number is only asked about if two species describe it differently" with scenarios {
+test "a number is only asked about if two species describe it differently" {
   descriptions = """
     measure height on plant (easy): cm
     count stamens on plant
@@ -209,7 +215,7 @@ test "a number is only asked about if two species describe it differently" with 
 
     """
 
-  with_tool(() => { expect main_couplets(descriptions) == couplets })
+  expect main_couplets(descriptions) == couplets
 }
 
 // Each genus has a feature of its own, and nothing tells it from the others. So each one doubles
@@ -231,18 +237,14 @@ fn expect_too_long(run: CommandResult, name: Str, limit: Int) {
   expect run.stderr.lines()[0] == "florakey: the {name} key needs more than {limit} couplets"
 }
 
-test "a key that runs away isn't printed" with scenarios {
+test "a key that runs away isn't printed" {
   set_time_limit(120s)
-  with_tool(() => expect_too_long(run_command("", input: unrelated_genera(14)), "main", 10_000))
+  expect_too_long(run_tool("", unrelated_genera(14)), "main", 10_000)
 }
 
-test "mistakes are reported before a key is found to be too long" with scenarios {
-  with_tool(() => {
-    expect run_command("", input: unrelated_genera(30) + "  scent: sweet\n") == CommandResult {
-      exit_code: 1,
-      stderr: "standard input:181: 'scent' isn't declared above\n",
-    }
-  })
+test "mistakes are reported before a key is found to be too long" {
+  expect mistakes_reported("", unrelated_genera(30) + "  scent: sweet\n")
+    == "standard input:181: 'scent' isn't declared above\n"
 }
 
 // The main key has two couplets, and the flowerless key has three.
@@ -266,8 +268,7 @@ const three_violets = """
     leaf hairs: hairy or hairless
   """
 
-test "a key with exactly the limit is printed, and one that isn't asked for isn't counted"
-    with scenarios {
+test "a key with exactly the limit is printed, and one that isn't asked for isn't counted" {
   couplets = """
     1a.     Flower colour: violet ...................... Viola riviniana
     1b.     Flower colour: white or yellow ............. 2
@@ -277,48 +278,34 @@ test "a key with exactly the limit is printed, and one that isn't asked for isn'
 
     """
 
-  with_tool(() => {
-    expect run_command("--max-couplets 2 --only main", input: three_violets)
-      == CommandResult { stdout: main_heading + couplets }
-    expect run_command(
-      "--max-couplets 1 --only flowerless",
-      input: three_violets.replace("on plant:", "on flowers:"),
-    ).exit_code == 0
-  })
+  expect output_of("--max-couplets 2 --only main", three_violets) == main_heading + couplets
+  expect run_tool(
+    "--max-couplets 1 --only flowerless",
+    three_violets.replace("on plant:", "on flowers:"),
+  ).exit_code == 0
 }
 
-test "each key is counted by itself, and neither is printed if one is too long" with scenarios {
-  with_tool(() => {
-    expect_too_long(run_command("--max-couplets 1", input: three_violets), "main", 1)
-    expect_too_long(run_command("--max-couplets 2", input: three_violets), "flowerless", 2)
-    expect_too_long(
-      run_command("--max-couplets 1 --only flowerless", input: three_violets),
-      "flowerless",
-      1,
-    )
-    expect run_command("--max-couplets 3", input: three_violets)
-      == CommandResult { stdout: run_command("", input: three_violets).stdout }
-  })
+test "each key is counted by itself, and neither is printed if one is too long" {
+  expect_too_long(run_tool("--max-couplets 1", three_violets), "main", 1)
+  expect_too_long(run_tool("--max-couplets 2", three_violets), "flowerless", 2)
+  expect_too_long(run_tool("--max-couplets 1 --only flowerless", three_violets), "flowerless", 1)
+  expect output_of("--max-couplets 3", three_violets) == output_of("", three_violets)
 }
 
-test "a key that's too long comes with advice" with scenarios {
-  with_tool(() => {
-    run = run_command("--max-couplets 1", input: three_violets)
-    for word in ["Describe", "--only", "--max-couplets"] { expect run.stderr.contains(word) }
-  })
+test "a key that's too long comes with advice" {
+  run = run_tool("--max-couplets 1", three_violets)
+  for word in ["Describe", "--only", "--max-couplets"] { expect run.stderr.contains(word) }
 }
 
-test "the limit is any whole number of 1 or more" with scenarios {
-  with_tool(() => {
-    for right in ["1", "007", "9223372036854775807", "9".repeat(30)] {
-      expect run_command("--max-couplets {right} violets") == CommandResult { stdout: both_keys }
-    }
+test "the limit is any whole number of 1 or more" {
+  for right in ["1", "007", "9223372036854775807", "9".repeat(30)] {
+    expect output_of("--max-couplets {right} violets", files: violet_files) == both_keys
+  }
 
-    for wrong in ["0", "00", "-1", "2.5", "1e3", "10,000", "many", ""] {
-      run = run_command("violets --max-couplets {wrong}")
-      expect run.exit_code == 2 and run.stdout == ""
-    }
-  })
+  for wrong in ["0", "00", "-1", "2.5", "1e3", "10,000", "many", ""] {
+    run = run_tool("violets --max-couplets {wrong}", files: violet_files)
+    expect run.exit_code == 2 and run.stdout == ""
+  }
 }
 
 const cranesbills = """
@@ -380,15 +367,13 @@ const sterile_key = """
 
 const flowering_heading = "KEY TO FLOWERING SPECIMENS\nFor specimens without fruits.\n\n"
 
-test "further keys are printed after the usual two" with scenarios {
+test "further keys are printed after the usual two" {
   flowering_key = flowering_heading + "This is the same as the main key, so use that.\n"
-  with_tool(() => {
-    expect run_command("", input: cranesbills + further_keys)
-      == CommandResult { stdout: "{usual_cranesbill_keys}\n\n{sterile_key}\n\n{flowering_key}" }
-  })
+  expect output_of("", cranesbills + further_keys)
+    == "{usual_cranesbill_keys}\n\n{sterile_key}\n\n{flowering_key}"
 }
 
-test "a further key names the first that it's the same as" with scenarios {
+test "a further key names the first that it's the same as" {
   keys = """
     key Sterile without flowers, fruits
     key bare without FRUITS, Petal Colour, flower
@@ -396,45 +381,35 @@ test "a further key names the first that it's the same as" with scenarios {
     key late without petal length, beak length, petals
     """
 
-  with_tool(() => {
-    printed = run_command("", input: cranesbills + keys).stdout
-    expect printed.split_text("\n\n\n").list()[3..] == [
-      "KEY TO BARE SPECIMENS\nFor specimens without fruits, petal colour or flowers.\n\n"
-        + "This is the same as the Sterile key, so use that.",
-      "KEY TO FRÜH SPECIMENS\nFor specimens without petals.\n\n"
-        + "This is the same as the flowerless key, so use that.",
-      "KEY TO LATE SPECIMENS\nFor specimens without petal length, beak length or petals.\n\n"
-        + "This is the same as the Sterile key, so use that.\n",
-    ]
-  })
+  printed = output_of("", cranesbills + keys)
+  expect printed.split_text("\n\n\n").list()[3..] == [
+    "KEY TO BARE SPECIMENS\nFor specimens without fruits, petal colour or flowers.\n\n"
+      + "This is the same as the Sterile key, so use that.",
+    "KEY TO FRÜH SPECIMENS\nFor specimens without petals.\n\n"
+      + "This is the same as the flowerless key, so use that.",
+    "KEY TO LATE SPECIMENS\nFor specimens without petal length, beak length or petals.\n\n"
+      + "This is the same as the Sterile key, so use that.\n",
+  ]
 }
 
-test "a key that lists something undeclared is a mistake" with scenarios {
-  with_tool(() => {
-    expect run_command("", input: cranesbills + "key bare without leaves, stipules")
-      == CommandResult {
-        exit_code: 1,
-        stderr: "standard input:23: no part or feature called 'stipules' has been declared\n",
-      }
-  })
+test "a key that lists something undeclared is a mistake" {
+  expect mistakes_reported("", cranesbills + "key bare without leaves, stipules")
+    == "standard input:23: no part or feature called 'stipules' has been declared\n"
 }
 
-test "the first further key that's too long is named" with scenarios {
+test "the first further key that's too long is named" {
   keys = "\nkey cut without habit\nkey faded without flower colour\nkey grey without flower colour"
   descriptions = three_violets.replace("on flowers", "on plant") + keys
-  with_tool(() => expect_too_long(run_command("--max-couplets 2", input: descriptions), "faded", 2))
+  expect_too_long(run_tool("--max-couplets 2", descriptions), "faded", 2)
 }
 
-test "a further key can be printed alone, and then in full" with scenarios {
+test "a further key can be printed alone, and then in full" {
   input = cranesbills + further_keys
-  with_tool(() => {
-    expect run_command("--only Sterile", input: input) == CommandResult { stdout: sterile_key }
-    expect run_command("--only flowering", input: input)
-      == CommandResult { stdout: flowering_heading + main_couplets(input) }
-  })
+  expect output_of("--only Sterile", input) == sterile_key
+  expect output_of("--only flowering", input) == flowering_heading + main_couplets(input)
 }
 
-test "--without adds to what the chosen key lacks" with scenarios {
+test "--without adds to what the chosen key lacks" {
   options = each(
     "--without flower --without Fruits",
     "--only MAIN --without flowers --without fruits --without flowers",
@@ -442,13 +417,11 @@ test "--without adds to what the chosen key lacks" with scenarios {
     "--only sterile --without fruits",
   )
 
-  with_tool(() => {
-    expect run_command(options, input: cranesbills + further_keys)
-      == CommandResult { stdout: sterile_key.replace("STERILE", "INCOMPLETE") }
-  })
+  expect output_of(options, cranesbills + further_keys)
+    == sterile_key.replace("STERILE", "INCOMPLETE")
 }
 
-test "a missing part takes what's declared on it later, and drops no species" with scenarios {
+test "a missing part takes what's declared on it later, and drops no species" {
   descriptions = """
     part leaves on plant (easy)
     part fruits on plant (easy)
@@ -480,12 +453,10 @@ test "a missing part takes what's declared on it later, and drops no species" wi
 
     """
 
-  with_tool(() => {
-    expect run_command("--only young", input: descriptions) == CommandResult { stdout: young_key }
-  })
+  expect output_of("--only young", descriptions) == young_key
 }
 
-test "an unknown name is a wrong option, which is reported after any mistakes" with scenarios {
+test "an unknown name is a wrong option, which is reported after any mistakes" {
   (options, message) = each(
     ("--only sterile", "no key called 'sterile' has been declared"),
     ("--only incomplete --without petals", "no key called 'incomplete' has been declared"),
@@ -493,27 +464,18 @@ test "an unknown name is a wrong option, which is reported after any mistakes" w
     ("--without petals --without plant", "'plant' means the whole plant, and can't be missing"),
   )
 
-  with_tool(() => {
-    expect run_command("{options} violets")
-      == CommandResult { exit_code: 2, stderr: "florakey: {message}\n" }
-    expect run_command("{options} bad") == run_command("bad")
-  })
+  expect run_tool("{options} violets", files: violet_files)
+    == CommandResult { exit_code: 2, stderr: "florakey: {message}\n" }
+  expect run_tool("{options} bad", files: violet_files) == run_tool("bad", files: violet_files)
 }
 
-test "the incomplete key has a limit too, and is counted by itself" with scenarios {
-  with_tool(() => {
-    expect_too_long(
-      run_command("--max-couplets 2 --without flowers", input: three_violets),
-      "incomplete",
-      2,
-    )
+test "the incomplete key has a limit too, and is counted by itself" {
+  expect_too_long(run_tool("--max-couplets 2 --without flowers", three_violets), "incomplete", 2)
 
-    expect run_command("--max-couplets 2 --without habit", input: three_violets).exit_code == 0
-  })
+  expect run_tool("--max-couplets 2 --without habit", three_violets).exit_code == 0
 }
 
-test "a species doesn't count toward a difference once a lead has ruled out its part"
-    with scenarios {
+test "a species doesn't count toward a difference once a lead has ruled out its part" {
   descriptions = """
     part flowers on plant (easy)
     part petals on flowers (easy)
@@ -546,10 +508,7 @@ test "a species doesn't count toward a difference once a lead has ruled out its 
 
     """
 
-  with_tool(() => {
-    expect run_command("--without 'Petal Colour'", input: descriptions)
-      == CommandResult { stdout: expected }
-  })
+  expect output_of("--without 'Petal Colour'", descriptions) == expected
 }
 
 const willows = """
@@ -576,7 +535,7 @@ const willows = """
     leaf length: 16-25
   """
 
-test "the flowerless key says what to look for next" with scenarios {
+test "the flowerless key says what to look for next" {
   expected = """
     KEY TO SPECIMENS WITHOUT FLOWERS
 
@@ -592,12 +551,10 @@ test "the flowerless key says what to look for next" with scenarios {
 
     """
 
-  with_tool(() => {
-    expect run_command("--only flowerless", input: willows) == CommandResult { stdout: expected }
-  })
+  expect output_of("--only flowerless", willows) == expected
 }
 
-test "so does a key with no choices" with scenarios {
+test "so does a key with no choices" {
   options = "--only flowerless --without leaves --without fruits --without LEAVES"
   expected = """
     KEY TO INCOMPLETE SPECIMENS
@@ -611,9 +568,7 @@ test "so does a key with no choices" with scenarios {
 
     """
 
-  with_tool(() => {
-    expect run_command(options, input: willows) == CommandResult { stdout: expected }
-  })
+  expect output_of(options, willows) == expected
 }
 
 const geraniums = """
@@ -650,7 +605,7 @@ const two_genera = """
     life span: perennial
   """
 
-test "--short-names shortens a genus once it has been given" with scenarios {
+test "--short-names shortens a genus once it has been given" {
   expected = main_heading + """
     1a. Leaf surface: glossy ....................... Geranium lucidum
     1b. Leaf surface: dull ......................... G. molle
@@ -663,12 +618,10 @@ test "--short-names shortens a genus once it has been given" with scenarios {
 
     """
 
-  with_tool(() => {
-    expect run_command("--short-names", input: geraniums) == CommandResult { stdout: expected }
-  })
+  expect output_of("--short-names", geraniums) == expected
 }
 
-test "each key gives its genera afresh, and is still the same as another" with scenarios {
+test "each key gives its genera afresh, and is still the same as another" {
   descriptions = """
     part flowers on plant (easy)
     part petals on flowers (easy)
@@ -732,12 +685,10 @@ test "each key gives its genera afresh, and is still the same as another" with s
 
     """
 
-  with_tool(() => {
-    expect run_command("--short-names", input: descriptions) == CommandResult { stdout: expected }
-  })
+  expect output_of("--short-names", descriptions) == expected
 }
 
-test "genera with different letters are shortened independently" with scenarios {
+test "genera with different letters are shortened independently" {
   expected = main_heading + """
     1a.     Life span: annual .......................... 2
     1b.     Life span: perennial ....................... 3
@@ -753,13 +704,10 @@ test "genera with different letters are shortened independently" with scenarios 
 
     """
 
-  with_tool(() => {
-    expect run_command("--only main --short-names", input: two_genera)
-      == CommandResult { stdout: expected }
-  })
+  expect output_of("--only main --short-names", two_genera) == expected
 }
 
-test "names keep their order, case and accents in a key with no choices" with scenarios {
+test "names keep their order, case and accents in a key with no choices" {
   descriptions = """
     genus Viola
     genus Aa
@@ -790,13 +738,10 @@ test "names keep their order, case and accents in a key with no choices" with sc
 
     """
 
-  with_tool(() => {
-    expect run_command("--short-names --only main", input: descriptions)
-      == CommandResult { stdout: expected }
-  })
+  expect output_of("--short-names --only main", descriptions) == expected
 }
 
-test "a species is shortened when it comes again" with scenarios {
+test "a species is shortened when it comes again" {
   descriptions = """
     feature habit on plant (easy): upright, creeping
     feature leaf shape on plant (moderate): round, narrow
@@ -828,13 +773,10 @@ test "a species is shortened when it comes again" with scenarios {
 
     """
 
-  with_tool(() => {
-    expect run_command("--short-names --only main", input: descriptions)
-      == CommandResult { stdout: expected }
-  })
+  expect output_of("--short-names --only main", descriptions) == expected
 }
 
-test "a key that's made to order has short names too" with scenarios {
+test "a key that's made to order has short names too" {
   expected = """
     KEY TO INCOMPLETE SPECIMENS
     For specimens without leaves.
@@ -849,28 +791,21 @@ test "a key that's made to order has short names too" with scenarios {
 
     """
 
-  with_tool(() => {
-    expect run_command("--without leaves --short-names", input: two_genera)
-      == CommandResult { stdout: expected }
-  })
+  expect output_of("--without leaves --short-names", two_genera) == expected
 }
 
-test "--short-names changes no message or exit code, and is in the help" with scenarios {
-  with_tool(() => {
-    repeated = geraniums + "\nspecies Geranium molle"
-    expect run_command("--short-names", input: repeated) == CommandResult {
-      exit_code: 1,
-      stderr: "standard input:9: 'Geranium molle' is already described\n",
-    }
+test "--short-names changes no message or exit code, and is in the help" {
+  repeated = geraniums + "\nspecies Geranium molle"
+  expect mistakes_reported("--short-names", repeated)
+    == "standard input:9: 'Geranium molle' is already described\n"
 
-    too_long = run_command("--short-names --max-couplets 1", input: two_genera)
-    expect_too_long(too_long, "main", 1)
-    expect too_long == run_command("--max-couplets 1", input: two_genera)
-    expect run_command("--help").stdout.contains("--short-names")
-  })
+  too_long = run_tool("--short-names --max-couplets 1", two_genera)
+  expect_too_long(too_long, "main", 1)
+  expect too_long == run_tool("--max-couplets 1", two_genera)
+  expect run_tool("--help").stdout.contains("--short-names")
 }
 
-test "a short name can't be taken for another genus with the same letter" with scenarios {
+test "a short name can't be taken for another genus with the same letter" {
   descriptions = """
     feature life span on plant: annual, perennial
     genus Galium
@@ -902,13 +837,10 @@ test "a short name can't be taken for another genus with the same letter" with s
 
     """
 
-  with_tool(() => {
-    expect run_command("--short-names --only main", input: descriptions)
-      == CommandResult { stdout: expected }
-  })
+  expect output_of("--short-names --only main", descriptions) == expected
 }
 
-test "a subspecies has its species' colour" with scenarios {
+test "a subspecies has its species' colour" {
   descriptions = """
     feature colour on plant (easy): violet, yellow
     feature habit on plant: upright, creeping
@@ -931,10 +863,10 @@ test "a subspecies has its species' colour" with scenarios {
 
     """
 
-  with_tool(() => { expect main_couplets(descriptions) == couplets })
+  expect main_couplets(descriptions) == couplets
 }
 
-test "a variety inherits from the longest name that it extends, wherever that is" with scenarios {
+test "a variety inherits from the longest name that it extends, wherever that is" {
   descriptions = """
     feature colour on plant (easy): violet, yellow, white
     feature habit on plant: upright, creeping
@@ -969,10 +901,10 @@ test "a variety inherits from the longest name that it extends, wherever that is
 
     """
 
-  with_tool(() => { expect main_couplets(descriptions) == couplets })
+  expect main_couplets(descriptions) == couplets
 }
 
-test "a variety can't describe a part that its species lacks" with scenarios {
+test "a variety can't describe a part that its species lacks" {
   descriptions = """
     part petals on plant
     feature colour on petals: white, pink
@@ -983,12 +915,8 @@ test "a variety can't describe a part that its species lacks" with scenarios {
       colour: pink
     """
 
-  with_tool(() => {
-    expect run_command("", input: descriptions) == CommandResult {
-      exit_code: 1,
-      stderr: "standard input:7: 'colour' is described, but line 5 says 'petals: absent'\n",
-    }
-  })
+  expect mistakes_reported("", descriptions)
+    == "standard input:7: 'colour' is described, but line 5 says 'petals: absent'\n"
 }
 
 const dioecious_willows = """
@@ -1012,7 +940,7 @@ const dioecious_willows = """
     leaf surface: bare
   """
 
-test "male and female flowers are missing from the flowerless key" with scenarios {
+test "male and female flowers are missing from the flowerless key" {
   expected = main_heading + """
     1a.     Stamens: 1 ................................. Salix purpurea
     1b.     Stamens: 2 to 3 ............................ 2
@@ -1030,12 +958,10 @@ test "male and female flowers are missing from the flowerless key" with scenario
 
     """
 
-  with_tool(() => {
-    expect run_command("", input: dioecious_willows) == CommandResult { stdout: expected }
-  })
+  expect output_of("", dioecious_willows) == expected
 }
 
-test "a key without male flowers may still ask about female ones" with scenarios {
+test "a key without male flowers may still ask about female ones" {
   expected = """
     KEY TO INCOMPLETE SPECIMENS
     For specimens without male flowers.
@@ -1048,13 +974,10 @@ test "a key without male flowers may still ask about female ones" with scenarios
 
     """
 
-  with_tool(() => {
-    expect run_command("--without 'male flowers'", input: dioecious_willows)
-      == CommandResult { stdout: expected }
-  })
+  expect output_of("--without 'male flowers'", dioecious_willows) == expected
 }
 
-test "glands are only asked about once the hairs that they're on are there" with scenarios {
+test "glands are only asked about once the hairs that they're on are there" {
   descriptions = """
     part stem on plant
     part hairs on stem on stem
@@ -1078,10 +1001,10 @@ test "glands are only asked about once the hairs that they're on are there" with
 
     """
 
-  with_tool(() => { expect main_couplets(descriptions) == couplets })
+  expect main_couplets(descriptions) == couplets
 }
 
-test "a state keeps the commas and each or that are inside its parentheses" with scenarios {
+test "a state keeps the commas and each or that are inside its parentheses" {
   descriptions = """
     feature fruit on plant: nut (dry, indehiscent), berry (fleshy, indehiscent) or pod (dry or leathery)
     genus Planta
@@ -1098,10 +1021,10 @@ test "a state keeps the commas and each or that are inside its parentheses" with
 
     """
 
-  with_tool(() => { expect main_couplets(descriptions) == couplets })
+  expect main_couplets(descriptions) == couplets
 }
 
-test "a state whose parentheses don't pair up is a mistake" with scenarios {
+test "a state whose parentheses don't pair up is a mistake" {
   descriptions = """
     feature fruit on plant: capsule (dry, berry
     genus Viola
@@ -1109,10 +1032,6 @@ test "a state whose parentheses don't pair up is a mistake" with scenarios {
       fruit: berry
     """
 
-  with_tool(() => {
-    expect run_command("", input: descriptions) == CommandResult {
-      exit_code: 1,
-      stderr: "standard input:1: the parentheses in 'capsule (dry, berry' don't pair up\n",
-    }
-  })
+  expect mistakes_reported("", descriptions)
+    == "standard input:1: the parentheses in 'capsule (dry, berry' don't pair up\n"
 }
