@@ -1,5 +1,6 @@
 // These tests run the real main on a simulated machine.
 import server/scenarios { CommandResult, run_command, start_command }
+import ./end_to_end/limit { expect_too_long }
 
 with scenarios
 
@@ -14,7 +15,8 @@ const violets = """
     petal colour: yellow
   """
 
-const main_heading = "MAIN KEY\nFor complete specimens, with flowers if the species has any.\n\n"
+pub const main_heading =
+  "MAIN KEY\nFor complete specimens, with flowers if the species has any.\n\n"
 
 const main_key = main_heading + """
   1a. Petal colour: violet ....................... Viola odorata
@@ -41,7 +43,7 @@ const bad = violets + "\n  scent: sweet\n  petals: some"
 const violet_files: [(Str, [u8])] = [("violets", violets), ("bad", bad)]
 
 // Runs the tool once, on a machine that has just these files.
-fn run_tool(options: Str, input: Str = "", files: [(Str, [u8])] = []) -> CommandResult {
+pub fn run_tool(options: Str, input: Str = "", files: [(Str, [u8])] = []) -> CommandResult {
   var run = CommandResult {}
   scenarios.run(main, autostart: false, files: files, () => {
     run = run_command(options, input: input)
@@ -51,14 +53,14 @@ fn run_tool(options: Str, input: Str = "", files: [(Str, [u8])] = []) -> Command
 }
 
 // Returns what the tool prints, having checked that it succeeds with no message.
-fn output_of(options: Str, input: Str = "", files: [(Str, [u8])] = []) -> Text {
+pub fn output_of(options: Str, input: Str = "", files: [(Str, [u8])] = []) -> Text {
   run = run_tool(options, input, files)
   expect run.exit_code == 0 and run.stderr == ""
   run.stdout
 }
 
 // Returns the tool's messages, having checked that it exits with 1 and prints no key.
-fn mistakes_reported(options: Str, input: Str = "", files: [(Str, [u8])] = []) -> Text {
+pub fn mistakes_reported(options: Str, input: Str = "", files: [(Str, [u8])] = []) -> Text {
   run = run_tool(options, input, files)
   expect run.exit_code == 1 and run.stdout == ""
   run.stderr
@@ -218,86 +220,7 @@ test "a number is only asked about if two species describe it differently" {
   expect main_couplets(descriptions) == couplets
 }
 
-// Each genus has a feature of its own, and nothing tells it from the others. So each one doubles
-// the key, which needs 2^genera - 1 couplets.
-fn unrelated_genera(genera: Size) -> Text {
-  var text = ""
-  for at in 0..genera { text.add("feature f{at} on plant: red, white\n") }
-  for at in 0..genera {
-    text.add("genus G{at}\n")
-    text.add("species G{at} alba\n  f{at}: white\nspecies G{at} rubra\n  f{at}: red\n")
-  }
-
-  text
-}
-
-fn expect_too_long(run: CommandResult, name: Str, limit: Int) {
-  expect run.exit_code == 4
-  expect run.stdout == ""
-  expect run.stderr.lines()[0] == "florakey: the {name} key needs more than {limit} couplets"
-}
-
-test "a key that runs away isn't printed" {
-  set_time_limit(120s)
-  expect_too_long(run_tool("", unrelated_genera(14)), "main", 10_000)
-}
-
-test "mistakes are reported before a key is found to be too long" {
-  expect mistakes_reported("", unrelated_genera(30) + "  scent: sweet\n")
-    == "standard input:181: 'scent' isn't declared above\n"
-}
-
-// The main key has two couplets, and the flowerless key has three.
-const three_violets = """
-  part flowers on plant (easy)
-  feature flower colour on flowers (easy): violet, white, yellow
-  feature habit on plant: upright, creeping
-  feature leaf hairs on plant: hairy, hairless
-  genus Viola
-  species Viola alba
-    flower colour: white
-    habit: creeping
-    leaf hairs: hairy
-  species Viola lutea
-    flower colour: yellow
-    habit: upright
-    leaf hairs: hairless
-  species Viola riviniana
-    flower colour: violet
-    habit: upright or creeping
-    leaf hairs: hairy or hairless
-  """
-
-test "a key with exactly the limit is printed, and one that isn't asked for isn't counted" {
-  couplets = """
-    1a.     Flower colour: violet ...................... Viola riviniana
-    1b.     Flower colour: white or yellow ............. 2
-
-    2a (1). Flower colour: white ....................... Viola alba
-    2b.     Flower colour: yellow ...................... Viola lutea
-
-    """
-
-  expect output_of("--max-couplets 2 --only main", three_violets) == main_heading + couplets
-  expect run_tool(
-    "--max-couplets 1 --only flowerless",
-    three_violets.replace("on plant:", "on flowers:"),
-  ).exit_code == 0
-}
-
-test "each key is counted by itself, and neither is printed if one is too long" {
-  expect_too_long(run_tool("--max-couplets 1", three_violets), "main", 1)
-  expect_too_long(run_tool("--max-couplets 2", three_violets), "flowerless", 2)
-  expect_too_long(run_tool("--max-couplets 1 --only flowerless", three_violets), "flowerless", 1)
-  expect output_of("--max-couplets 3", three_violets) == output_of("", three_violets)
-}
-
-test "a key that's too long comes with advice" {
-  run = run_tool("--max-couplets 1", three_violets)
-  for word in ["Describe", "--only", "--max-couplets"] { expect run.stderr.contains(word) }
-}
-
-test "the limit is any whole number of 1 or more" {
+test "--max-couplets takes any whole number of 1 or more" {
   for right in ["1", "007", "9223372036854775807", "9".repeat(30)] {
     expect output_of("--max-couplets {right} violets", files: violet_files) == both_keys
   }
@@ -397,12 +320,6 @@ test "a key that lists something undeclared is a mistake" {
     == "standard input:23: no part or feature called 'stipules' has been declared\n"
 }
 
-test "the first further key that's too long is named" {
-  keys = "\nkey cut without habit\nkey faded without flower colour\nkey grey without flower colour"
-  descriptions = three_violets.replace("on flowers", "on plant") + keys
-  expect_too_long(run_tool("--max-couplets 2", descriptions), "faded", 2)
-}
-
 test "a further key can be printed alone, and then in full" {
   input = cranesbills + further_keys
   expect output_of("--only Sterile", input) == sterile_key
@@ -467,12 +384,6 @@ test "an unknown name is a wrong option, which is reported after any mistakes" {
   expect run_tool("{options} violets", files: violet_files)
     == CommandResult { exit_code: 2, stderr: "florakey: {message}\n" }
   expect run_tool("{options} bad", files: violet_files) == run_tool("bad", files: violet_files)
-}
-
-test "the incomplete key has a limit too, and is counted by itself" {
-  expect_too_long(run_tool("--max-couplets 2 --without flowers", three_violets), "incomplete", 2)
-
-  expect run_tool("--max-couplets 2 --without habit", three_violets).exit_code == 0
 }
 
 test "a species doesn't count toward a difference once a lead has ruled out its part" {
