@@ -125,6 +125,13 @@ test "notes at the end of the line aren't taken for part of a unit or a state" {
   expect mistake_in(:feature, "scent on plant: sweet, faint, foul (floral)") == message
 }
 
+test "notes just after the colon aren't taken for part of a unit" {
+  unit = each("(easy) mm", "(dried, Easy) mm", "(dried (easy)) mm", "(easy")
+  expect mistake_in(:measure, "spur length on plant: {unit}")
+    == "notes such as 'easy' go before the colon"
+  expect mistake_in(:measure, "spur length on plant: (dried) (easy) mm") == "no mistake"
+}
+
 test "wherever a declaration's notes are put, they either take effect or are refused" {
   (keyword, text) = each(
     (Keyword.part, "spur on leaves"),

@@ -210,6 +210,16 @@ test "just a quarter of a measurement's range is worth a couplet" {
   expect outline_of(["length: 10-50", "length: 10-40"]) == "length(a, a+b)"
 }
 
+test "single measurements are counted, since they have no length" {
+  expect outline_of(["length: 1, 2, 3, 4", "length: 2, 3, 4"]) == "length(a, a+b)"
+  expect outline_of(["length: 1, 2, 3, 4, 5", "length: 2, 3, 4, 5"]) == "a+b"
+}
+
+test "a range's length only reaches past its last value if the next one is round" {
+  expect outline_of(["length: 0-0.00004", "length: 0.00001-0.00004"]) == "length(a, a+b)"
+  expect outline_of(["length: 0-0.00002", "length: 0.000005-0.00002"]) == "a+b"
+}
+
 test "of two ranges that overlap, each is split off just if a quarter or more is its alone" {
   // A count's range includes one more number than its length.
   (feature, extra) = each(("length", 0), ("number", 1))

@@ -66,3 +66,4 @@ expect alternatives("red, pink or white") == ["red", "pink", "white"]
 expect alternatives("red, orange, or white") == ["red", "orange", "white"]
 expect alternatives("1,500") == ["1,500"]
 expect alternatives("nut (dry, or soft) or pod") == ["nut (dry, or soft)", "pod"]
+expect alternatives("red or or white") == ["red", "white"]

@@ -108,3 +108,71 @@ test "a number is only asked about if two species describe it differently" {
 
   expect main_couplets(descriptions) == couplets
 }
+
+test "a measurement is split off if exactly a quarter of its range is its own" {
+  descriptions = """
+    measure petal length on plant: mm
+    genus Stellaria
+    species Stellaria graminea
+      petal length: 3-6
+    species Stellaria media
+      petal length: 2-6
+    """
+
+  couplets = """
+    1a. Petal length: less than 3 mm ............... Stellaria media
+    1b. Petal length: at least 3 mm ................ Stellaria graminea
+                                                  or Stellaria media
+
+    """
+
+  expect main_couplets(descriptions) == couplets
+}
+
+test "overlapping ranges share an ending if none has a quarter of its own" {
+  descriptions = """
+    measure leaf length on plant: mm
+    count stamens on plant
+    genus Salix
+      leaf length: 10-50
+    species Salix lucida
+      stamens: 2-12
+    species Salix pentandra
+      stamens: 2-13
+      leaf length: 10-55
+    species Salix triandra
+      stamens: 2-4
+    """
+
+  couplets = """
+    No choices are needed or possible. The specimen is:
+      Salix lucida
+      or Salix pentandra
+      or Salix triandra
+
+    """
+
+  expect main_couplets(descriptions) == couplets
+}
+
+test "the only species that can have a part is split off by it, even if its line is unknown" {
+  descriptions = """
+    part petals on plant
+    measure petal length on petals: mm
+    genus Sagina
+    species Sagina apetala
+      petals: absent
+    species Sagina nodosa
+      petals: unknown
+      petal length: 2-6
+    """
+
+  couplets = """
+    1a. Petals present ............................. Sagina nodosa
+    1b. Petals absent .............................. Sagina apetala
+                                                  or Sagina nodosa
+
+    """
+
+  expect main_couplets(descriptions) == couplets
+}

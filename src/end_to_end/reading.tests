@@ -141,3 +141,90 @@ test "a variety can't describe a part that its species lacks" {
   expect mistakes_reported("", descriptions)
     == "standard input:7: 'colour' is described, but line 5 says 'petals: absent'\n"
 }
+
+test "a variety may lack a part that its species describes, and 'var' with no stop isn't a rank" {
+  descriptions = """
+    part petals on plant (easy)
+    feature colour on petals: white, pink
+    genus Stellaria
+      colour: white
+    species Stellaria media var. apetala
+      petals: absent
+    species Stellaria media var rosea
+    species Stellaria media
+      colour: pink
+    """
+
+  couplets = """
+    1a.     Petals present ............................. 2
+    1b.     Petals absent .............................. Stellaria media var. apetala
+
+    2a (1). Colour: white .............................. Stellaria media var rosea
+    2b.     Colour: pink ............................... Stellaria media
+
+    """
+
+  expect main_couplets(descriptions) == couplets
+}
+
+test "a state such as 'more or less round' is read whole in a list, in any case" {
+  descriptions = """
+    feature leaf shape on plant: more or less round, oval, linear or lobed
+    genus Ranunculus
+    species Ranunculus ficaria
+      leaf shape: oval or More or less round
+    species Ranunculus reptans
+      leaf shape: lobed, or linear
+    """
+
+  couplets = """
+    1a. Leaf shape: more or less round, or oval .... Ranunculus ficaria
+    1b. Leaf shape: linear or lobed ................ Ranunculus reptans
+
+    """
+
+  expect main_couplets(descriptions) == couplets
+}
+
+test "a file may have a byte-order mark, CR LF, tabs, comments and ranges in any style" {
+  descriptions = [
+    "\u{feff}# Cinquefoils\r\n",
+    "measure petal length on plant (easy): mm\r\n",
+    "count petals on plant\r\n",
+    "\r\n",
+    "genus Potentilla\r\n",
+    "species Potentilla anglica  # a hybrid by origin\r\n",
+    "\tpetal length: 4 – 7.5 mm\r\n",
+    "\tpetals: 4 or 6\r\n",
+    "species Potentilla argentea\r\n",
+    "  petal length: 4 to 7.50mm\r\n",
+    "  petals: 5\r\n",
+    "species Potentilla recta\r\n",
+    "  petal length: 12 mm or more\r\n",
+    "  petals: 4+\r\n",
+  ].join("")
+
+  couplets = """
+    1a.     Petal length: less than 10 mm .............. 2
+    1b.     Petal length: at least 10 mm ............... Potentilla recta
+
+    2a (1). Petals: 4 or 6 ............................. Potentilla anglica
+    2b.     Petals: 5 .................................. Potentilla argentea
+
+    """
+
+  expect main_couplets(descriptions) == couplets
+}
+
+test "a note after a declaration's colon is a mistake" {
+  orchids = """
+    part spur on plant
+    measure spur length on spur: (Easy, floral) mm
+    genus Orchis
+    species Orchis mascula
+      spur length: 10-15
+    """
+
+  expect mistakes_reported("orchids.flora", files: [("orchids.flora", orchids)])
+    == "orchids.flora:2: notes such as 'easy' go before the colon\n"
+}

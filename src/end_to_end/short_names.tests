@@ -273,3 +273,34 @@ test "--short-names changes no message or exit code, and is in the help" {
   expect too_long == run_tool("--max-couplets 1", two_genera)
   expect run_tool("--help").stdout.contains("--short-names")
 }
+
+test "a hybrid's sign stays, and species with the same short name are in full, in one ending" {
+  descriptions = """
+    genus Galium
+    genus Geranium
+    genus ×Festulolium
+    species Geranium sylvaticum
+    species Geranium pratense
+    species Geranium molle
+    species Galium verum
+    species Galium sylvaticum
+    species Galium boreale
+    species ×Festulolium loliaceum
+    species ×Festulolium braunii
+    """
+
+  ending = """
+    No choices are needed or possible. The specimen is:
+      Galium boreale
+      or Galium sylvaticum
+      or G. verum
+      or Geranium molle
+      or G. pratense
+      or Geranium sylvaticum
+      or ×Festulolium braunii
+      or ×F. loliaceum
+
+    """
+
+  expect output_of("--only main --short-names", descriptions) == main_heading + ending
+}
