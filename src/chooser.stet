@@ -2,6 +2,7 @@
 // chooses, the key module sees that no specimen goes astray.
 import ./candidates { Group }
 import ./flora { Fact, Features, Flora, Kind, Lack, is_missing }
+import ./range_ends
 import ./splits { Split, Tally }
 import ./survey { Census }
 import ./values { Values }
@@ -115,7 +116,8 @@ fn share(kind: Kind, own: Values, whole: Values) -> F64 {
   is_enough = kind is :part | :choice(_)
     or values.includes(whole, values.unlimited)
     or is_a_quarter(own_count, whole_count)
-    or (kind is :measure(_) and is_a_quarter(splits.length(own), splits.length(whole)))
+    or (kind is :measure(_)
+      and is_a_quarter(own.sum(range_ends.length), whole.sum(range_ends.length)))
 
   if is_enough { F64(own_count) / F64(whole_count) } else { 0.0 }
 }

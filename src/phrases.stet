@@ -1,5 +1,6 @@
 // Decides what a lead says, such as "less than 6 mm" or "3 to 5". The wording module spells it out.
 import ./flora { Kind }
+import ./range_ends
 import ./values { Range, Value, holds, unlimited }
 
 pub table Comparison | words: Str {
@@ -85,8 +86,8 @@ fn count_phrase(range: Range) -> Phrase {
   if range.low == range.high { :just(range.low) } else { :from_to(range.low, range.high) }
 }
 
-// Two leads meet between one millionth and the next. Both name the rounder of those, and one of
-// them leaves it out.
+// Two leads meet between one millionth and the next. Both name the same one of those, and one of
+// them leaves it out, as the range_ends module explains.
 fn measure_phrase(range: Range) -> Phrase {
   claim every value: Value {
     agrees(result, 2 * value) == (range.low <= value <= range.high)
@@ -96,18 +97,18 @@ fn measure_phrase(range: Range) -> Phrase {
     agrees(result, 2 * below + 1) == (range.low <= stand_in(below) <= range.high)
   }
 
-  if range.low == range.high and range.low % 10 == 0 {
+  if range.low == range.high and range_ends.is_round(range.low) {
     return :within([Limit { comparison: :exactly, amount: range.low }])
   }
 
   var limits = List<Limit>()
-  if range.low % 10 == 1 {
+  if range_ends.starts_above_round(range) {
     limits.push(Limit { comparison: :more_than, amount: range.low - 1 })
   } else if range.low > 0 {
     limits.push(Limit { comparison: :at_least, amount: range.low })
   }
 
-  if range.high % 10 != 0 {
+  if not range_ends.is_round(range.high) {
     limits.push(Limit { comparison: :less_than, amount: range.high + 1 })
   } else if range.high < unlimited {
     limits.push(Limit { comparison: :at_most, amount: range.high })

@@ -126,16 +126,6 @@ pub fn exclusive_values(sets: [Values]) -> List<Values> {
 
 pub fn value_count(set: [Range]) -> Int { set.sum(range => range.high - range.low + 1) }
 
-// Returns the length of a measurement's ranges, for which it doesn't matter whether they include
-// their ends. A range that leaves out a round number starts or stops one millionth from it.
-pub fn length(set: [Range]) -> Int {
-  set.sum(range => {
-    start = if range.low % 10 == 1 { range.low - 1 } else { range.low }
-    end = if range.high % 10 == 9 { range.high + 1 } else { range.high }
-    end - start
-  })
-}
-
 // Returns a lead that's true of no other set. It's as wide as it can be, so that it reads "less
 // than 4 mm" and not "at least 2 mm and less than 4 mm".
 pub fn exclusive_lead(sets: [Values], at: Size) -> Values {

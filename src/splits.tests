@@ -24,7 +24,3 @@ test "a lead for one set reaches as far as the others allow" {
   expect exclusive_lead(sets, 0) == values.between(0, 3)
   expect exclusive_lead(sets, 2) == values.between(10, values.unlimited)
 }
-
-test "a range is as long whether or not it includes its ends" {
-  expect length(values.between(each(2_000_000, 2_000_001), each(4_999_999, 5_000_000))) == 3_000_000
-}
