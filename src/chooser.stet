@@ -1,8 +1,8 @@
 // Chooses what to ask next. This decides how long a key is and how easy it is to use. Whatever it
 // chooses, the key module sees that no specimen goes astray.
 import ./candidates { Group }
-import ./flora { Fact, Features, Flora, Kind, Lack, is_missing }
-import ./range_ends
+import ./flora { Features, Flora, Kind, Lack, is_missing }
+import ./overlaps
 import ./splits { Split, Tally }
 import ./survey { Census }
 import ./values { Values }
@@ -67,62 +67,9 @@ fn separate(kind: Kind, group: Group, at: Size, census: Census) -> Offer? {
 // Once all the candidates overlap, this looks for values that one of them has and its rivals don't.
 // These questions leave few candidates on their first side, so they add the least to the key.
 fn single_out(plants: Flora, group: Group, at: Size, census: Census) -> Offer? {
-  rivals = rivals_for(plants, group, at, census)
-  if rivals.is_empty() { return none }
-
-  kind = plants.features[at].kind
-  sets = rivals.map(rival => rival.values)
-  own = splits.exclusive_values(sets)
-
-  // A species would be a poor guess if it stood out only because nobody had described the feature.
-  shares = List.filled_by(rivals.size, position => {
-    if rivals[position].is_stated { share(kind, own[position], sets[position]) } else { 0.0 }
-  })
-
-  best = try shares.find_max_by(each => each)
-  if shares[best] == 0.0 { return none }
-
-  Offer { first: splits.exclusive_lead(sets, best), worth: shares[best] }
+  standout = try overlaps.standout(plants, group, at, census)
+  Offer { first: standout.lead, worth: standout.share }
 }
-
-// Returns what's left of the facts that are compared. Species with the same numbers count as one.
-// One whose numbers are unknown is left out, since it has them all.
-fn rivals_for(plants: Flora, group: Group, at: Size, census: Census) -> List<Fact> {
-  if census.is_empty() { return [] }
-
-  // If just one can have the part, it's split off by asking whether that's there.
-  if plants.features[at].has_states() or census.values() == [1] {
-    // But nothing is a species' own if another may have every value.
-    if is_unknown_for_some(plants, group, at) { return [] }
-    return census
-      .map((fact, species) => List.filled(species, survey.fact_left(group, at, fact)))
-      .join([])
-  }
-
-  // A couplet needs two species that describe the feature differently.
-  different = survey.facts_left(group, at, census)
-  if different.size < 2 { [] } else { different }
-}
-
-fn is_unknown_for_some(plants: Flora, group: Group, at: Size) -> Bool {
-  group.species.any(species => {
-    not plants.species[species].facts.has(at) and candidates.counts_for(plants, group, species, at)
-  })
-}
-
-// Returns the fraction of a species' values that are its own, or 0 if they aren't worth a couplet.
-fn share(kind: Kind, own: Values, whole: Values) -> F64 {
-  (own_count, whole_count) = (splits.value_count(own), splits.value_count(whole))
-  is_enough = kind is :part | :choice(_)
-    or values.includes(whole, values.unlimited)
-    or is_a_quarter(own_count, whole_count)
-    or (kind is :measure(_)
-      and is_a_quarter(own.sum(range_ends.length), whole.sum(range_ends.length)))
-
-  if is_enough { F64(own_count) / F64(whole_count) } else { 0.0 }
-}
-
-fn is_a_quarter(some_of: Int, whole: Int) -> Bool { some_of > 0 and 4 * some_of >= whole }
 
 // Every species that a split doesn't settle may have to be keyed out twice, which lengthens the
 // key.

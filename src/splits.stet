@@ -97,38 +97,10 @@ fn split_at(tally: Tally, first: [Range]) -> Split {
   for set, species in tally {
     if not values.overlap(set, first) {
       split.only_second += species
-    } else if is_inside(set, first) {
+    } else if values.is_inside(set, first) {
       split.only_first += species
     }
   }
 
   split
-}
-
-// The ranges of `whole` have to be merged.
-fn is_inside(set: [Range], whole: [Range]) -> Bool {
-  set.all(inner => whole.any(outer => outer.low <= inner.low and inner.high <= outer.high))
-}
-
-// Returns, for each set, the values that no other set has.
-pub fn exclusive_values(sets: [Values]) -> List<Values> {
-  var seen = Values(), shared = Values()
-  for set in sets {
-    // In a long key, most species have values that two others have had already.
-    if is_inside(set, shared) { continue }
-    shared = values.merged(values.common(seen, set) + shared)
-    seen = values.merged(seen + set)
-  }
-
-  unshared = values.outside(shared)
-  sets.map(set => values.common(set, unshared))
-}
-
-pub fn value_count(set: [Range]) -> Int { set.sum(range => range.high - range.low + 1) }
-
-// Returns a lead that's true of no other set. It's as wide as it can be, so that it reads "less
-// than 4 mm" and not "at least 2 mm and less than 4 mm".
-pub fn exclusive_lead(sets: [Values], at: Size) -> Values {
-  others = (sets[..at] + sets[at + 1..]).flat_map(set => set)
-  values.outside(others).filter(range => values.overlap([range], sets[at]))
 }

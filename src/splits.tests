@@ -17,10 +17,3 @@ test "no cut separates more pairs than the one that's found" (ends: List<(Small,
     expect split_at(tally, values.between(0, high)).pairs() <= found.pairs()
   }
 }
-
-test "a lead for one set reaches as far as the others allow" {
-  sets = [values.between(2, 9), values.between(4, 7), values.between(6, 20)]
-  expect exclusive_values(sets) == [values.between(2, 3), [], values.between(10, 20)]
-  expect exclusive_lead(sets, 0) == values.between(0, 3)
-  expect exclusive_lead(sets, 2) == values.between(10, values.unlimited)
-}

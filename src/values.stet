@@ -87,3 +87,8 @@ pub fn merged(values: [Range]) -> Values {
 
   outside(outside(values))
 }
+
+// The ranges of `whole` have to be merged.
+pub fn is_inside(set: [Range], whole: [Range]) -> Bool {
+  set.all(inner => whole.any(outer => outer.low <= inner.low and inner.high <= outer.high))
+}

@@ -1,5 +1,5 @@
-// A model of the rule for overlapping numbers in README.md. It works on lists of the numbers that a
-// specimen may show, and shares none of the code's arithmetic on ranges.
+// A model of the quarter rule in README.md. It works on lists of the numbers that a specimen may
+// show, and shares none of the code's arithmetic on ranges.
 import random
 import ./key { Key }
 import ./parser
@@ -143,4 +143,11 @@ test "overlapping numbers are asked about just when the quarter rule says so" {
     tree = key.build(parsed, [], key.usual_limit(parsed)) else panic("it's too long")
     check_couplets(tree, plants)
   }
+}
+
+test "a lead for one set reaches as far as the others allow" {
+  sets = [values.between(2, 9), values.between(4, 7), values.between(6, 20)]
+  expect exclusive_values(sets) == [values.between(2, 3), [], values.between(10, 20)]
+  expect exclusive_lead(sets, 0) == values.between(0, 3)
+  expect exclusive_lead(sets, 2) == values.between(10, values.unlimited)
 }
