@@ -3,9 +3,10 @@ import unicode
 import ./declarations { Glossary, Keyword }
 import ./descriptions { Description, Statement }
 import ./editions
-import ./flora { Edition, Flora, Species }
+import ./flora { Edition, Features, Flora, Species }
 import ./statements
 import ./syntax { Mistake }
+import ./taxa { Taxa }
 
 const byte_order_mark = "\u{feff}"
 
@@ -14,16 +15,11 @@ pub data Problem { line: Int, message: Text }
 // The problems are in the order of their lines.
 pub data Invalid { problems: List<Problem> }
 
-// A genus or a species, with the statements below its heading. `genus` is the position of the
-// genus's entry, and is none for a genus itself.
-data Entry { name: Text, genus: Size?, description: Description = Map() }
-
 type Parser {
   glossary: Glossary = Glossary.new(),
   editions: List<Edition> = [:main, :flowerless],
-  entries: List<Entry> = [],
-  positions: Map<Text, Size> = Map(),
-  is_in_entry: Bool = false,
+  taxa: Taxa = Taxa.new(),
+  is_in_taxon: Bool = false,
 }
 
 pub fn parse(input: [u8]) -> Flora {
@@ -32,7 +28,7 @@ pub fn parse(input: [u8]) -> Flora {
   // No mistake is passed over, and a refusal always says why.
   claim if succeeds { Parser.read_line never failed _ }
   claim if succeeds {
-    last Parser.contradictions returned found and found.is_empty()
+    last resolve returned resolved and resolved.contradictions.is_empty()
   }
 
   claim if fails Invalid { problems } { not problems.is_empty() }
@@ -50,10 +46,10 @@ pub fn parse(input: [u8]) -> Flora {
     }
   }
 
-  if problems.is_empty() { problems = parser.contradictions() }
   if not problems.is_empty() { fail Invalid { problems } }
 
-  species = parser.entries.filter_map(entry => parser.species(entry))
+  Resolved { species, contradictions } = resolve(parser.glossary.features, parser.taxa)
+  if not contradictions.is_empty() { fail Invalid { problems: contradictions } }
   if species.is_empty() {
     fail Invalid { problems: [Problem { line: 1, message: "the file describes no species" }] }
   }
@@ -84,9 +80,9 @@ fn Parser.read_line(edit self, number: Int, line: [u8]) {
 
   (word, after) = text.cut(' ')
   rest = after else ""
-  @is_in_entry = word == "genus" or word == "species"
-  if word == "genus" { return @add_genus(rest) }
-  if word == "species" { return @add_species(rest) }
+  @is_in_taxon = word == "genus" or word == "species"
+  if word == "genus" { return @taxa.add_genus(rest) }
+  if word == "species" { return @taxa.add_species(rest) }
   if syntax.same_name(word, "key") { return @add_edition(rest) }
 
   keyword = Keyword.from_name(word) else fail Mistake {
@@ -100,33 +96,8 @@ fn Parser.add_edition(edit self, text: Str) {
   @editions.push(editions.read_declaration(@glossary.features, @editions, text))
 }
 
-fn Parser.add_genus(edit self, name: Str) {
-  if name.is_empty() or name.has(' ') { fail Mistake { message: "a genus's name is one word" } }
-  @add_entry(Entry { name, genus: none })
-}
-
-fn Parser.add_species(edit self, name: Str) {
-  (genus_name, some(_)) = name.cut(' ')
-    else fail Mistake { message: "expected a full name, as in 'species Viola odorata'" }
-
-  genus = @positions.get(unicode.name_key(genus_name))
-    else fail Mistake { message: "no genus called '{genus_name}' is described above" }
-
-  @add_entry(Entry { name, genus })
-}
-
-fn Parser.add_entry(edit self, take entry: Entry) {
-  key = unicode.name_key(entry.name)
-  if @positions.has(key) {
-    fail Mistake { message: "'{entry.name}' is already described" }
-  }
-
-  @positions[key] = @entries.size
-  @entries.push(entry)
-}
-
 fn Parser.add_statement(edit self, number: Int, text: Str) {
-  if not @is_in_entry {
+  if not @is_in_taxon {
     fail Mistake { message: "an indented line belongs below a genus or a species" }
   }
 
@@ -134,57 +105,36 @@ fn Parser.add_statement(edit self, number: Int, text: Str) {
   name = before.trim()
   at = @glossary.find(name) else fail Mistake { message: "'{name}' isn't declared above" }
   stated = statements.read_values(@glossary.features[at], after.trim())
-
-  edit description = @entries[@entries.size - 1].description
-  if description.get(at) is some(earlier) {
-    fail Mistake { message: "'{name}' is already given on line {earlier.line}" }
-  }
-
-  description[at] = Statement { line: number, values: stated }
+  @taxa.describe(name, at, Statement { line: number, values: stated })
 }
 
-fn Parser.full_description(self, entry: Entry) -> Description {
-  genus = entry.genus else return entry.description
-  descriptions.inherit(@inherited(genus, entry.name.words().list()), entry.description)
-}
+// `species` is only complete if there are no contradictions.
+data Resolved { species: List<Species> = [], contradictions: List<Problem> = [] }
 
-fn is_rank(word: Str) -> Bool {
-  ["subsp.", "ssp.", "var.", "f."].any(rank => syntax.same_name(word, rank))
-}
-
-// Returns all that a name inherits. That comes from the longest described name which it extends by
-// a rank and at least one more word, as in "Viola lutea f. alba", or else from its genus.
-fn Parser.inherited(self, genus: Size, words: [Str]) -> Description {
-  decreases words.size
-
-  for at in reverse 2..words.size - 1 {
-    if not is_rank(words[at]) { continue }
-    parent = @positions.get(unicode.name_key(words[..at].join(" "))) else continue
-    return descriptions.inherit(@inherited(genus, words[..at]), @entries[parent].description)
-  }
-
-  @entries[genus].description
-}
-
-fn Parser.species(self, entry: Entry) -> Species? {
-  if entry.genus is none { return none }
-  descriptions.resolve(@glossary.features, entry.name, @full_description(entry))
-}
-
-// Only an entry's own statements count, so a species may lack a part that it inherits lines about.
-fn Parser.contradictions(self) -> List<Problem> {
-  features = @glossary.features
-  var problems = List<Problem>()
-  for entry in @entries {
-    description = @full_description(entry)
-    for at, statement in entry.description {
-      part = descriptions.missing_part(features, description, at, statement) else continue
-      problems.push(Problem {
-        line: statement.line,
-        message: "'{features[at].name}' is described, but line {description[part].line} says "
-          + "'{features[part].name}: absent'",
-      })
+// Checks each taxon against what it inherits, and works out all that's known of each species.
+fn resolve(features: Features, described: Taxa) -> Resolved {
+  var resolved = Resolved {}
+  for taxon in described.all {
+    full = described.full_description(taxon)
+    resolved.contradictions.append(contradictions_in(features, taxon.own, full))
+    if taxon.rank is :species(_) and resolved.contradictions.is_empty() {
+      resolved.species.push(descriptions.resolve(features, taxon.name, full))
     }
+  }
+
+  resolved
+}
+
+// Only a taxon's own statements count, so a species may lack a part that it inherits lines about.
+fn contradictions_in(features: Features, own: Description, full: Description) -> List<Problem> {
+  var problems = List<Problem>()
+  for at, statement in own {
+    part = descriptions.missing_part(features, full, at, statement) else continue
+    problems.push(Problem {
+      line: statement.line,
+      message: "'{features[at].name}' is described, but line {full[part].line} says "
+        + "'{features[part].name}: absent'",
+    })
   }
 
   problems
