@@ -122,7 +122,7 @@ fn read_kind(keyword: Keyword, details: Str) -> Kind {
 fn states_in(item: Str) -> List<Text> {
   is_one =
     ["more", "less", "fewer"].any(word => syntax.has_outside_parentheses("{item} ", " or {word} "))
-  if is_one { [item] } else { syntax.alternatives(item) }
+  if is_one { [item] } else { syntax.or_items(item) }
 }
 
 fn read_states(details: Str) -> List<Text> {

@@ -26,7 +26,7 @@ fn ranges_in(text: Str) -> List<Text> { syntax.alternatives(text.replace(" or mo
 // more".
 fn read_states(feature: Feature, text: Str) -> Values {
   states = feature.states()
-  var pieces = syntax.alternatives(text), found = Values()
+  var pieces = syntax.or_items(text), found = Values()
   while not pieces.is_empty() {
     decreases pieces.size
 

@@ -45,21 +45,26 @@ pub fn has_outside_parentheses(text: Str, wanted: Str) -> Bool {
   split_outside(text, wanted).size > 1
 }
 
-// Splits tidy text such as "red, pink, or white" at its commas. A comma only counts if a space
-// follows it, so that "1,500" isn't read as two numbers.
-pub fn comma_items(text: Str) -> List<Text> {
+// Splits a list at each separator that's outside parentheses, and trims the items. An "or" just
+// after a separator is taken as more of it.
+fn items_between(text: Str, separator: Str) -> List<Text> {
   var items = List<Text>()
-  for item in split_outside(split_outside(text, ", or ").join(", "), ", ") {
-    items.push(item.trim())
+  for at, piece in split_outside(text, separator) {
+    items.push((if at == 0 { piece[..] } else { piece.trim_prefix("or ") }).trim())
   }
 
   items
 }
 
+// Splits tidy text such as "red, pink, or white" at its commas. A comma only counts if a space
+// follows it, so that "1,500" isn't read as two numbers.
+pub fn comma_items(text: Str) -> List<Text> { items_between(text, ", ") }
+
+// Splits one of those items, such as "pink or white", at each "or".
+pub fn or_items(item: Str) -> List<Text> { items_between(item, " or ") }
+
 // Splits tidy text such as "red, pink or white" at its commas, and at each "or".
-pub fn alternatives(text: Str) -> List<Text> {
-  comma_items(text).flat_map(item => comma_items(split_outside(item, " or ").join(", ")))
-}
+pub fn alternatives(text: Str) -> List<Text> { comma_items(text).flat_map(or_items) }
 
 expect tidy(" leaf \t shape ") == "leaf shape"
 expect alternatives("red, pink or white") == ["red", "pink", "white"]
