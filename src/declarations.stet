@@ -33,8 +33,6 @@ pub fn Glossary.declare(edit self, keyword: Keyword, text: Str) {
   is_floral = notes.has("floral") or is_named_as_flowers(keyword, name)
   feature = Feature { name, kind, part: @part(place), ease, is_floral }
   @positions[unicode.name_key(name)] = @features.size
-
-  // allow(slow-guard): a file declares at most a few hundred features.
   @features.push(feature)
 }
 
@@ -48,10 +46,11 @@ fn is_named_as_flowers(keyword: Keyword, name: Str) -> Bool {
 fn split_notes(heading: Str) -> (Text, List<Text>) {
   unclosed = heading.strip_suffix(")") else return (heading, [])
   (subject, some(inside)) = unclosed.cut_last('(') else return (heading, [])
-  var notes = List<Text>()
-  for note in inside.split(',') { notes.push(note.trim()) }
-  (subject.trim(), notes)
+  (subject.trim(), notes_in(inside))
 }
+
+// Splits what's between two parentheses at its commas.
+fn notes_in(inside: Str) -> List<Text> { inside.split(',').map(note => copy note.trim()) }
 
 fn read_ease(notes: [Text]) -> Ease {
   eases = notes.map(note => Ease.from_name(note)
@@ -69,14 +68,14 @@ fn read_ease(notes: [Text]) -> Ease {
 fn Glossary.name_and_place(self, heading: Str) -> (Text, Text) {
   words = heading.words().list()
   ons = List.filled_by(words.size, at => at).filter(at => at > 0 and words[at] == "on")
-  on = ons.first_where(at => @has_part(words[at + 1..].join(" "))) else ons.last() else 0
-  if on == 0 or on == words.size - 1 {
-    fail Mistake {
-      message: "expected a name and its part, as in 'NAME on leaves' or 'NAME on plant'",
-    }
+  chosen = ons.first_where(at => @has_part(words[at + 1..].join(" "))) else ons.last()
+  if chosen is some(on) and on < words.size - 1 {
+    return (words[..on].join(" "), words[on + 1..].join(" "))
   }
 
-  (words[..on].join(" "), words[on + 1..].join(" "))
+  fail Mistake {
+    message: "expected a name and its part, as in 'NAME on leaves' or 'NAME on plant'",
+  }
 }
 
 fn Glossary.has_part(self, name: Str) -> Bool {
@@ -84,6 +83,9 @@ fn Glossary.has_part(self, name: Str) -> Bool {
 }
 
 fn Glossary.part(self, place: Str) -> Size? {
+  // This is what shows that the part comes before the feature that's put on it.
+  claim if succeeds and result is some(at) { at < @features.size }
+
   if syntax.same_name(place, "plant") { return none }
   at = @find(place) else fail Mistake { message: "no part called '{place}' is declared above" }
   if @features[at].kind is not :part { fail Mistake { message: "'{place}' isn't a part" } }
@@ -92,10 +94,16 @@ fn Glossary.part(self, place: Str) -> Size? {
 
 // Returns a note that's in parentheses at either end of what follows the colon.
 fn misplaced_note(details: Str) -> Text? {
-  leading = if details.starts_with("(") { "{details.cut(')').0})" } else { "" }
-  (split_notes(leading).1 + split_notes(details).1)
+  (leading_notes(details) + split_notes(details).1)
     .map(note => note.lower_ascii())
     .first_where(note => note == "floral" or Ease.from_name(note) is not none)
+}
+
+// Returns the words in the innermost parentheses that open the text, which needn't be closed.
+fn leading_notes(text: Str) -> List<Text> {
+  opened = text.strip_prefix("(") else return []
+  inside = opened.cut(')').0
+  notes_in(inside.cut_last('(').1 else inside)
 }
 
 fn read_kind(keyword: Keyword, details: Str) -> Kind {

@@ -23,12 +23,10 @@ pub data Feature {
   is_floral: Bool = false,  // It can only be seen in flower, and so can whatever is on it.
 }
 
-// A part comes before the features that are found on it, so no part is on itself.
-pub type Features = List<Feature> where parts_come_first(it)
-
-pub fn parts_come_first(features: [Feature]) -> Bool {
-  every at, feature in features { (feature.part else -1) < at }
-}
+// A part comes before the features that are found on it, so no part is on itself. The rule is
+// written out here so that the compiler can prove it of each push, and needn't check the whole
+// list.
+pub type Features = List<Feature> where every at, feature in it { (feature.part else -1) < at }
 
 // Returns the states' names in the order of their values. A number has none.
 pub fn Feature.states(self) -> List<Text> {
