@@ -146,8 +146,8 @@ pub fn possible_values(plants: Flora, group: Group, at: Size) -> Values {
   group.left_of(at, values.merged(described))
 }
 
-// Returns the outermost of a feature's parts that some candidate may lack. That part can be asked
-// about now, and has to be asked about before the feature can.
+// Returns the outermost of a feature's parts that may be absent from some candidate. That part can
+// be asked about now, and has to be asked about before the feature can.
 pub fn unconfirmed_part(plants: Flora, group: Group, at: Size) -> Size? {
   decreases at
   claim every specimen: Specimen {
@@ -172,11 +172,11 @@ pub fn unconfirmed_part(plants: Flora, group: Group, at: Size) -> Size? {
 
   part = try plants.features[at].part
   if unconfirmed_part(plants, group, part) is some(outer) { return outer }
-  if may_lack(plants, group, part) { part } else { none }
+  if may_be_absent(plants, group, part) { part } else { none }
 }
 
-// Says whether some candidate may lack a part.
-pub fn may_lack(plants: Flora, group: Group, part: Size) -> Bool {
+// Says whether a part may be absent from some candidate.
+pub fn may_be_absent(plants: Flora, group: Group, part: Size) -> Bool {
   claim result == any value: Value { allows(plants, group, part, value) and value != present }
 
   may_have(plants, group, part, values.between(present + 1, values.unlimited))

@@ -79,12 +79,12 @@ fn usefulness(split: Split, group_size: Int) -> F64 {
 }
 
 // Returns the effort of asking about each feature. That includes first asking about each of its
-// parts that may be missing.
+// parts that may be absent.
 fn efforts_for(plants: Flora, group: Group) -> List<Int> {
   var efforts = List<Int>(), to_confirm = List<Int>()
   for at, feature in plants.features {
     for_parts = if feature.part is some(part) { to_confirm[part] } else { 0 }
-    is_unconfirmed = feature.kind is :part and candidates.may_lack(plants, group, at)
+    is_unconfirmed = feature.kind is :part and candidates.may_be_absent(plants, group, at)
     efforts.push(for_parts + feature.ease.effort)
     to_confirm.push(if is_unconfirmed { efforts[at] } else { for_parts })
   }

@@ -118,7 +118,7 @@ fn read_kind(keyword: Keyword, details: Str) -> Kind {
     }
     :part => :part
     :count => :count
-    :feature => :choice(read_states(details))
+    :feature => :choice(read_declared_states(details))
     :measure if details.get(0) is none | some('0'..='9' | '.') => {
       fail Mistake { message: "expected a unit, as in ': mm'" }
     }
@@ -133,7 +133,7 @@ fn states_in(item: Str) -> List<Text> {
   if is_one { [item] } else { syntax.or_items(item) }
 }
 
-fn read_states(details: Str) -> List<Text> {
+fn read_declared_states(details: Str) -> List<Text> {
   states = syntax.comma_items(details).flat_map(states_in)
   var seen = Set<Text>()
   for state in states {

@@ -129,7 +129,7 @@ spec fn has_described(
 }
 
 // Returns a part that the statement describes although the description says that it's absent.
-pub fn missing_part(
+pub fn absent_part(
   features: Features,
   description: Description,
   at: Size,

@@ -1,20 +1,20 @@
 // Puts the keys together under their headings.
 import unicode
 import ./flora { Edition, Feature, Flora, Lack }
-import ./key { Key, Limit }
+import ./key { Key, CoupletLimit }
 import ./layout
 import ./naming { Style }
 
 // A key needs more couplets than its limit.
 pub data TooLong { edition: Edition }
 
-pub fn one_key(plants: Flora, edition: Edition, limit: Limit, style: Style = :full) -> Text {
+pub fn one_key(plants: Flora, edition: Edition, limit: CoupletLimit, style: Style = :full) -> Text {
   claim terminates
 
   section(plants, edition, layout.key_text(plants, tree_for(plants, edition, limit), style))
 }
 
-pub fn all_keys(plants: Flora, limit: Limit, style: Style = :full) -> Text {
+pub fn all_keys(plants: Flora, limit: CoupletLimit, style: Style = :full) -> Text {
   claim terminates
 
   var sections = List<Text>(), first_with = Map<Text, Edition>()
@@ -35,7 +35,7 @@ pub fn all_keys(plants: Flora, limit: Limit, style: Style = :full) -> Text {
   sections.join("\n\n")
 }
 
-fn tree_for(plants: Flora, edition: Edition, limit: Limit) -> Key {
+fn tree_for(plants: Flora, edition: Edition, limit: CoupletLimit) -> Key {
   key.build(plants, edition.lacks(), limit) else fail TooLong { edition }
 }
 

@@ -91,12 +91,12 @@ spec fn is_whole(plants: Flora, lacks: [Lack], group: Group, key: Key) -> Bool {
 }
 
 // The most couplets that a key may have.
-pub type Limit = Int where it >= 1
+pub type CoupletLimit = Int where it >= 1
 
-pub fn usual_limit(plants: Flora) -> Limit { max(10_000, 10 * plants.species.size) }
+pub fn usual_limit(plants: Flora) -> CoupletLimit { max(10_000, 10 * plants.species.size) }
 
 // Returns none as soon as the key needs more couplets than the limit.
-pub fn build(plants: Flora, lacks: [Lack], limit: Limit) -> Key? {
+pub fn build(plants: Flora, lacks: [Lack], limit: CoupletLimit) -> Key? {
   claim terminates
   claim if result is some(key) { couplet_count(key) <= limit }
 
@@ -209,7 +209,7 @@ fn next_question(plants: Flora, lacks: [Lack], group: Group) -> Question? {
   askable(plants, group, try leftovers.question(plants, lacks, group))
 }
 
-// If the question's part may be missing, this asks whether it's there instead.
+// If the question's part may be absent, this asks whether it's there instead.
 fn askable(plants: Flora, group: Group, wanted: Question) -> Question {
   part = candidates.unconfirmed_part(plants, group, wanted.feature) else return wanted
   Question { feature: part, first: values.only(present) }

@@ -61,7 +61,7 @@ test "species that can't be separated are listed together" {
   expect outline_of(["colour: red", "colour: white", "colour: red"]) == "colour(a+c, b)"
 }
 
-test "each part that may be missing is asked about before its feature" {
+test "each part that may be absent is asked about before its feature" {
   unsure = "flowers: present or absent; petals: present or absent"
   expect outline_of(["{unsure}; colour: red", "{unsure}; colour: white"])
     == "flowers(petals(colour(a, b), a+b), a+b)"
@@ -102,7 +102,7 @@ test "an easy feature comes before a harder one that splits more evenly" {
   ]).starts_with("sap(")
 }
 
-test "a hard feature is kept for the specimens that lack an easier one's part" {
+test "a hard feature is kept for the specimens in which an easier one's part is absent" {
   expect outline_of([
     "petals: present or absent; colour: red; pollen: smooth",
     "petals: present or absent; colour: white; pollen: spiny",
@@ -176,7 +176,7 @@ test "any numbers of its own are enough for a range with no end" {
   expect outline_of(["length: 5 or more", "length: 5.000001 or more"]) == "length(a, a+b)"
 }
 
-test "a species is split off by what's on a part that may be missing" {
+test "a species is split off by what's on a part that may be absent" {
   unsure = "petals: present or absent"
   expect outline_of(["{unsure}; colour: red or white", "{unsure}; colour: red or blue"])
     == "petals(colour(a, colour(b, a+b)), a+b)"
@@ -184,7 +184,7 @@ test "a species is split off by what's on a part that may be missing" {
     == "petals(length(b, length(a, a+b)), a+b)"
 }
 
-test "what a species would have on a part that it lacks doesn't count" {
+test "what a species would have on an absent part doesn't count" {
   expect outline_of([
     "petals: unknown; length: 2-6",
     "petals: unknown; length: 2-6",

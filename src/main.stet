@@ -29,7 +29,7 @@ Options is cli.Cli {
   short_names as "--short-names"
 }
 
-data MaxCouplets { limit: key.Limit }
+data MaxCouplets { limit: key.CoupletLimit }
 
 MaxCouplets is Shown {
   fn text(self) -> Text { "{@limit}" }
@@ -42,7 +42,7 @@ MaxCouplets is FromText {
     if text.is_empty() or not text.bytes.all(byte => byte.is_digit()) { return none }
 
     // No key could reach the largest Int, so a number that's larger still means the same.
-    MaxCouplets { limit: try key.Limit.of(text.to_int() else Int.max_value()) }
+    MaxCouplets { limit: try key.CoupletLimit.of(text.to_int() else Int.max_value()) }
   }
 }
 
@@ -58,7 +58,7 @@ fn report_error(exit_code: u8, message: Str) -> u8 {
   io.report(exit_code, "{system.unquoted_line(message)}")
 }
 
-fn report_too_long(edition: Edition, limit: key.Limit) -> u8 {
+fn report_too_long(edition: Edition, limit: key.CoupletLimit) -> u8 {
   io.print_error("florakey: the {edition.name()} key needs more than {limit} couplets\n{advice}")
   4
 }

@@ -129,7 +129,7 @@ fn resolve(features: Features, described: Taxa) -> Resolved {
 fn contradictions_in(features: Features, own: Description, full: Description) -> List<Problem> {
   var problems = List<Problem>()
   for at, statement in own {
-    part = descriptions.missing_part(features, full, at, statement) else continue
+    part = descriptions.absent_part(features, full, at, statement) else continue
     problems.push(Problem {
       line: statement.line,
       message: "'{features[at].name}' is described, but line {full[part].line} says "

@@ -11,7 +11,7 @@ pub table Comparison | words: Str {
   more_than          | "more than"
 }
 
-pub data Limit { comparison: Comparison, amount: Value }
+pub data Bound { comparison: Comparison, amount: Value }
 
 // A lead has one or more of these, with "or" between them.
 pub type Phrase =
@@ -19,7 +19,7 @@ pub type Phrase =
   | just(Value)
   | from_to(Value, Value)
   | or_more(Value)
-  | within(List<Limit>)  // A measurement has to meet all of them.
+  | within(List<Bound>)  // A measurement has to meet all of them.
 
 // Reads a lead as a person would. What they see is given in halves of a value, so that an odd
 // number can stand for any real measurement that's between one millionth and the next.
@@ -32,17 +32,17 @@ spec fn agrees(phrase: Phrase, halves: Int) -> Bool {
     :state(value) | :just(value) => halves == 2 * value
     :from_to(low, high) => 2 * low <= halves <= 2 * high
     :or_more(low) => halves >= 2 * low
-    :within(limits) => every limit in limits { meets(limit, halves) }
+    :within(bounds) => every bound in bounds { meets(bound, halves) }
   }
 }
 
-spec fn meets(limit: Limit, halves: Int) -> Bool {
-  match limit.comparison {
-    :less_than => halves < 2 * limit.amount
-    :at_most => halves <= 2 * limit.amount
-    :exactly => halves == 2 * limit.amount
-    :at_least => halves >= 2 * limit.amount
-    :more_than => halves > 2 * limit.amount
+spec fn meets(bound: Bound, halves: Int) -> Bool {
+  match bound.comparison {
+    :less_than => halves < 2 * bound.amount
+    :at_most => halves <= 2 * bound.amount
+    :exactly => halves == 2 * bound.amount
+    :at_least => halves >= 2 * bound.amount
+    :more_than => halves > 2 * bound.amount
   }
 }
 
@@ -64,13 +64,13 @@ pub fn for_lead(kind: Kind, allowed: [Range]) -> List<Phrase> {
 
   ranges = values.merged(allowed)
   match kind {
-    :part | :choice(_) => states_in(ranges)
+    :part | :choice(_) => state_phrases(ranges)
     :count => ranges.map(count_phrase)
     :measure(_) => ranges.map(measure_phrase)
   }
 }
 
-fn states_in(ranges: [Range]) -> List<Phrase> {
+fn state_phrases(ranges: [Range]) -> List<Phrase> {
   claim every value: Value { is_true_of(result, 2 * value) == holds(ranges, value) }
 
   var states = List<Phrase>()
@@ -98,21 +98,21 @@ fn measure_phrase(range: Range) -> Phrase {
   }
 
   if range.low == range.high and range_ends.is_round(range.low) {
-    return :within([Limit { comparison: :exactly, amount: range.low }])
+    return :within([Bound { comparison: :exactly, amount: range.low }])
   }
 
-  var limits = List<Limit>()
+  var bounds = List<Bound>()
   if range_ends.starts_above_round(range) {
-    limits.push(Limit { comparison: :more_than, amount: range.low - 1 })
+    bounds.push(Bound { comparison: :more_than, amount: range.low - 1 })
   } else if range.low > 0 {
-    limits.push(Limit { comparison: :at_least, amount: range.low })
+    bounds.push(Bound { comparison: :at_least, amount: range.low })
   }
 
   if not range_ends.is_round(range.high) {
-    limits.push(Limit { comparison: :less_than, amount: range.high + 1 })
+    bounds.push(Bound { comparison: :less_than, amount: range.high + 1 })
   } else if range.high < unlimited {
-    limits.push(Limit { comparison: :at_most, amount: range.high })
+    bounds.push(Bound { comparison: :at_most, amount: range.high })
   }
 
-  :within(limits)
+  :within(bounds)
 }

@@ -13,7 +13,8 @@ pub fn read_values(feature: Feature, text: Str) -> Values? {
   if feature.has_states() { syntax.check_parentheses(text) }
 
   values.merged(match feature.kind {
-    :part | :choice(_) => syntax.comma_items(text).flat_map(item => read_states(feature, item))
+    :part | :choice(_) =>
+      syntax.comma_items(text).flat_map(item => read_described_states(feature, item))
     :count => ranges_in(text).map(range => read_range(range, read_count))
     :measure(unit) => ranges_in(text).map(range => read_measured_range(range, unit))
   })
@@ -24,7 +25,7 @@ fn ranges_in(text: Str) -> List<Text> { syntax.alternatives(text.replace(" or mo
 // Reads states that have "or" between them. A state may have "or" in it too, so the longest one
 // wins. This works from the end, so that "two or more or less round" doesn't start with "two or
 // more".
-fn read_states(feature: Feature, text: Str) -> Values {
+fn read_described_states(feature: Feature, text: Str) -> Values {
   states = feature.states()
   var pieces = syntax.or_items(text), found = Values()
   while not pieces.is_empty() {

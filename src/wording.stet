@@ -1,7 +1,7 @@
 // Puts a lead into words, such as "Petal length: less than 6 mm".
 import unicode
 import ./flora { Feature, Measurement }
-import ./phrases { Limit, Phrase }
+import ./phrases { Bound, Phrase }
 import ./syntax
 
 pub fn lead_text(feature: Feature, lead: [Phrase]) -> Text {
@@ -31,14 +31,14 @@ fn phrase_text(feature: Feature, phrase: Phrase) -> Text {
     :just(count) => "{count}"
     :from_to(low, high) => "{low} to {high}"
     :or_more(low) => "{low} or more"
-    :within(limits) => {
-      :measure(unit) = feature.kind else panic("only a measurement has limits")
-      limits.map(limit => limit_text(limit, unit)).join(" and ")
+    :within(bounds) => {
+      :measure(unit) = feature.kind else panic("only a measurement has bounds")
+      bounds.map(bound => bound_text(bound, unit)).join(" and ")
     }
   }
 }
 
-fn limit_text(limit: Limit, unit: Str) -> Text {
-  amount = Measurement.units(limit.amount).text().without_trailing_zeros()
-  "{limit.comparison.words} {amount} {unit}"
+fn bound_text(bound: Bound, unit: Str) -> Text {
+  amount = Measurement.units(bound.amount).text().without_trailing_zeros()
+  "{bound.comparison.words} {amount} {unit}"
 }

@@ -32,6 +32,6 @@ test "a measurement is printed as the number that it is" (whole: u32, millionths
   fraction = Int(millionths) % 1_000_000
   var expected = "{whole}.{fraction.zero_pad(6)}"
   while expected.ends_with("0") { _ = expected.pop() }
-  limit = Limit { comparison: :at_most, amount: Int(whole) * 1_000_000 + fraction }
-  expect limit_text(limit, "mm") == "at most {expected.trim_suffix(".")} mm"
+  bound = Bound { comparison: :at_most, amount: Int(whole) * 1_000_000 + fraction }
+  expect bound_text(bound, "mm") == "at most {expected.trim_suffix(".")} mm"
 }

@@ -1,7 +1,7 @@
 // A lemma about which facts can tell candidates apart.
 part of leftovers
 
-// Only the facts in a census can, since the other candidates lack the part or have every value.
+// Only the facts in a census can, since the others can't have the part, or have every value.
 proof fn settles(plants: Flora, group: Group, at: Size, census: Census) {
   require at < plants.features.size and is_census(plants, group, at, census)
   require all_agree(group, at, census, plants.features[at].has_states())
