@@ -5,56 +5,57 @@ import ./flora { Feature, Flora, Lack, Species, is_missing, is_on, present }
 import ./specimens { Specimen, can_have, fits, have_a_value_in_common, shows }
 import ./values { Range, Value, Values, holds }
 
-// A candidate has the values in its description that the leads so far are true of. A deep key holds
-// a group at each level, so this only has the species' positions, and no copy of a description.
+// A candidate is the position of a species in its flora. It has the values in that description that
+// the leads so far are true of. A deep key holds a group at each level, so no description is
+// copied.
 pub data Group {
-  species: List<Size>,
-  leads: Map<Size, Values> = Map(),  // What's left of each feature that has been asked about.
+  candidates: List<Size>,
+  values_left: Map<Size, Values> = Map(),  // For each feature that has been asked about.
 }
 
 pub fn everyone(plants: Flora) -> Group {
-  claim result.species.size == plants.species.size and result.leads.is_empty()
-  claim every at, species in result.species { species == at }
+  claim result.candidates.size == plants.species.size and result.values_left.is_empty()
+  claim every at, candidate in result.candidates { candidate == at }
 
-  Group { species: List.filled_by(plants.species.size, at => at) }
+  Group { candidates: List.filled_by(plants.species.size, at => at) }
 }
 
-// Says whether the leads so far leave this value of a feature.
-pub spec fn Group.leaves(self, at: Int, value: Int) -> Bool {
+// Says whether the leads so far admit this value of a feature.
+pub spec fn Group.admits(self, at: Int, value: Int) -> Bool {
   feature = Size.of(at) else return true
-  lead = @leads.get(feature) else return true
-  holds(lead, value)
+  left = @values_left.get(feature) else return true
+  holds(left, value)
 }
 
-// Returns those of a feature's values that the leads so far leave.
+// Returns those of a feature's values that the leads so far admit.
 pub fn Group.left_of(self, at: Size, take set: Values) -> Values {
   claim every value: Value {
-    holds(result, value) == (holds(old set, value) and @leaves(at, value))
+    holds(result, value) == (holds(old set, value) and @admits(at, value))
   }
 
-  lead = @leads.get(at) else return set
-  values.common(set, lead)
+  left = @values_left.get(at) else return set
+  values.common(set, left)
 }
 
 // Says whether the leads so far are true of all that the specimen shows.
 pub spec fn has_come_to(features: [Feature], group: Group, specimen: Specimen) -> Bool {
   every at: Size {
-    if shows(features, specimen, at) { group.leaves(at, specimen.values[at]) }
+    if shows(features, specimen, at) { group.admits(at, specimen.values[at]) }
   }
 }
 
-// Says whether the species is among the candidates, and the specimen fits it and the leads so far.
-pub spec fn is_possible(plants: Flora, group: Group, specimen: Specimen, species: Size) -> Bool {
-  group.species.has(species)
-    and plants.species.get(species) is some(one)
+// Says whether the candidate is in the group, and the specimen fits it and the leads so far.
+pub spec fn is_possible(plants: Flora, group: Group, specimen: Specimen, candidate: Size) -> Bool {
+  group.candidates.has(candidate)
+    and plants.species.get(candidate) is some(one)
     and fits(plants.features, specimen, one)
     and has_come_to(plants.features, group, specimen)
 }
 
 // Says whether some candidate allows this value of a feature.
 pub spec fn allows(plants: Flora, group: Group, at: Size, value: Int) -> Bool {
-  group.leaves(at, value) and any species in group.species {
-    plants.species.get(species) is some(one) and one.allows(plants.features, at, value)
+  group.admits(at, value) and any candidate in group.candidates {
+    plants.species.get(candidate) is some(one) and one.allows(plants.features, at, value)
   }
 }
 
@@ -80,19 +81,19 @@ fn may_have(plants: Flora, group: Group, at: Size, wanted: [Range]) -> Bool {
   claim result == any value: Value { allows(plants, group, at, value) and holds(wanted, value) }
 
   left = group.left_of(at, wanted)
-  not left.is_empty() and group.species.any(species => overlaps(plants, species, at, left))
+  not left.is_empty() and group.candidates.any(candidate => overlaps(plants, candidate, at, left))
 }
 
-fn overlaps(plants: Flora, species: Size, at: Size, wanted: [Range]) -> Bool {
-  claim species < plants.species.size
+fn overlaps(plants: Flora, candidate: Size, at: Size, wanted: [Range]) -> Bool {
+  claim candidate < plants.species.size
   claim result == any value: Value {
-    plants.species[species].allows(plants.features, at, value) and holds(wanted, value)
+    plants.species[candidate].allows(plants.features, at, value) and holds(wanted, value)
   }
 
-  values.overlap(plants.species[species].values(plants.features, at), wanted)
+  values.overlap(plants.species[candidate].values(plants.features, at), wanted)
 }
 
-// Counts the values that the leads leave, over the first so many features. Every couplet lowers
+// Counts the values that the leads admit, over the first so many features. Every couplet lowers
 // this, which is why a key comes to an end.
 pub spec fn breadth(group: Group, feature_count: Size) -> Int {
   claim result >= 0
@@ -103,35 +104,35 @@ pub spec fn breadth(group: Group, feature_count: Size) -> Int {
 spec fn feature_breadth(group: Group, at: Int) -> Int {
   claim result >= 0
 
-  range_list(0, values.unlimited + 1).sum(value => if group.leaves(at, value) { 1 } else { 0 })
+  range_list(0, values.unlimited + 1).sum(value => if group.admits(at, value) { 1 } else { 0 })
 }
 
 // Returns the candidates that are left if a feature has one of these values.
 pub fn narrowed(plants: Flora, group: Group, at: Size, lead: [Range]) -> Group {
   claim is_narrowed(result, group, at, lead)
   claim every specimen: Specimen {
-    every species: Size {
-      if is_possible(plants, group, specimen, species)
+    every candidate: Size {
+      if is_possible(plants, group, specimen, candidate)
           and shows(plants.features, specimen, at)
           and holds(lead, specimen.values[at]) {
-        is_possible(plants, result, specimen, species)
+        is_possible(plants, result, specimen, candidate)
       }
     }
   }
 
   left = group.left_of(at, lead)
-  species = group.species.filter(one => overlaps(plants, one, at, left))
-  var leads = group.leads
-  leads[at] = left
-  Group { species, leads }
+  kept = group.candidates.filter(candidate => overlaps(plants, candidate, at, left))
+  var values_left = group.values_left
+  values_left[at] = left
+  Group { candidates: kept, values_left }
 }
 
 // Says whether one group's leads are another's, and one more.
 pub spec fn is_narrowed(narrow: Group, wide: Group, at: Size, lead: [Range]) -> Bool {
   every feature: Size {
     every value: Value {
-      narrow.leaves(feature, value)
-        == (wide.leaves(feature, value) and (feature != at or holds(lead, value)))
+      narrow.admits(feature, value)
+        == (wide.admits(feature, value) and (feature != at or holds(lead, value)))
     }
   }
 }
@@ -142,7 +143,7 @@ pub fn possible_values(plants: Flora, group: Group, at: Size) -> Values {
     if allows(plants, group, at, value) { holds(result, value) }
   }
 
-  described = group.species.flat_map(one => plants.species[one].values(plants.features, at))
+  described = group.candidates.flat_map(one => plants.species[one].values(plants.features, at))
   group.left_of(at, values.merged(described))
 }
 
@@ -151,8 +152,8 @@ pub fn possible_values(plants: Flora, group: Group, at: Size) -> Values {
 pub fn unconfirmed_part(plants: Flora, group: Group, at: Size) -> Size? {
   decreases at
   claim every specimen: Specimen {
-    every species: Size {
-      if is_possible(plants, group, specimen, species)
+    every candidate: Size {
+      if is_possible(plants, group, specimen, candidate)
           and not is_missing(plants.features, specimen.lacks, at) {
         shows(plants.features, specimen, result else at)
       }
@@ -182,27 +183,30 @@ pub fn may_be_absent(plants: Flora, group: Group, part: Size) -> Bool {
   may_have(plants, group, part, values.between(present + 1, values.unlimited))
 }
 
-// Says whether a species' description and the leads so far allow it each part that a feature is on.
-pub spec fn has_parts(plants: Flora, group: Group, species: Size, at: Size) -> Bool {
-  plants.species.get(species) is some(one)
+// Says whether a candidate's description and the leads so far allow it a feature's parts.
+pub spec fn has_parts(plants: Flora, group: Group, candidate: Size, at: Size) -> Bool {
+  plants.species.get(candidate) is some(one)
     and can_have(plants.features, one, at)
     and every part: Size {
-      if is_on(plants.features, at, part) { group.leaves(part, present) }
+      if is_on(plants.features, at, part) { group.admits(part, present) }
     }
 }
 
 // A candidate that can't have a feature's parts won't be asked about it, so its values don't count.
-pub fn counts_for(plants: Flora, group: Group, species: Size, at: Size) -> Bool {
-  require species < plants.species.size
+pub fn counts_for(plants: Flora, group: Group, candidate: Size, at: Size) -> Bool {
+  require candidate < plants.species.size
   decreases at
-  claim result == has_parts(plants, group, species, at)
+  claim result == has_parts(plants, group, candidate, at)
 
   part = plants.features[at].part else return true
-  if group.leads.get(part) is some(lead) and not values.includes(lead, present) { return false }
-  if plants.species[species].facts.get(part) is some(fact)
+  if group.values_left.get(part) is some(left) and not values.includes(left, present) {
+    return false
+  }
+
+  if plants.species[candidate].facts.get(part) is some(fact)
       and not values.includes(fact.values, present) {
     return false
   }
 
-  counts_for(plants, group, species, part)
+  counts_for(plants, group, candidate, part)
 }

@@ -17,7 +17,7 @@ pub fn choose(plants: Flora, lacks: [Lack], group: Group) -> Question? {
       and not is_missing(plants.features, lacks, question.feature)
   }
 
-  if group.species.size < 2 { return none }
+  if group.candidates.size < 2 { return none }
 
   features = plants.features
   censuses = survey.take_censuses(plants, lacks, group, :askable)
@@ -56,12 +56,16 @@ fn separate(kind: Kind, group: Group, at: Size, census: Census) -> Offer? {
   if census.size < 2 { return none }
 
   var tally = Tally()
-  for fact, species in census {
-    tally.get_or_insert(group.left_of(at, fact.values), 0) += species
+  for fact, species_count in census {
+    tally.get_or_insert(group.left_of(at, fact.values), 0) += species_count
   }
 
   split = try best_split(kind, tally)
-  Offer { first: split.first, worth: usefulness(split, group.species.size), margin: split.margin }
+  Offer {
+    first: split.first,
+    worth: usefulness(split, group.candidates.size),
+    margin: split.margin,
+  }
 }
 
 // Once all the candidates overlap, this looks for values that one of them has and its rivals don't.

@@ -13,8 +13,8 @@ spec fn are_at_odds(plants: Flora, group: Group, one: Size, other: Size, at: Siz
 }
 
 pub spec fn differ_in(plants: Flora, group: Group, at: Size) -> Bool {
-  any one in group.species {
-    any other in group.species { are_at_odds(plants, group, one, other, at) }
+  any one in group.candidates {
+    any other in group.candidates { are_at_odds(plants, group, one, other, at) }
   }
 }
 
@@ -26,7 +26,7 @@ pub fn among(plants: Flora, lacks: [Lack], group: Group) -> List<Size> {
 
   claim every index in 1..result.size { result[index - 1] < result[index] }
 
-  if group.species.size < 2 { return [] }
+  if group.candidates.size < 2 { return [] }
 
   censuses = survey.take_censuses(plants, lacks, group, :missing)
   var found = List<Size>()
@@ -56,8 +56,8 @@ fn any_differ(plants: Flora, group: Group, at: Size, census: Census) -> Bool {
   prove every fact, _ in census { holds(fact.values, fact.values[0].low) }
 
   // Two species that differ both describe the feature, so their facts are in the census.
-  prove every one in group.species {
-    every other in group.species {
+  prove every one in group.candidates {
+    every other in group.candidates {
       if are_at_odds(plants, group, one, other, at) {
         plants.species[one].facts.get(at) is some(a)
           and plants.species[other].facts.get(at) is some(b)

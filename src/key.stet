@@ -9,8 +9,8 @@ import ./values { Range, Value, Values, holds }
 
 pub type Key = ending(Ending) | couplet(feature: Size, first: Lead, second: Lead)
 
-// `differences` has the missing features that would tell some of these species apart.
-pub data Ending { species: List<Size>, differences: List<Size> }
+// `differences` has the missing features that would tell some of these candidates apart.
+pub data Ending { candidates: List<Size>, differences: List<Size> }
 
 // One of a couplet's two choices: a specimen that has one of these values goes on to `next`.
 pub data Lead { values: Values, next: Key }
@@ -31,8 +31,8 @@ pub spec fn ending_for(features: [Feature], key: Key, specimen: Specimen) -> End
   }
 }
 
-pub spec fn identifies(features: [Feature], key: Key, specimen: Specimen, species: Size) -> Bool {
-  ending_for(features, key, specimen) is some(ending) and ending.species.has(species)
+pub spec fn identifies(features: [Feature], key: Key, specimen: Specimen, candidate: Size) -> Bool {
+  ending_for(features, key, specimen) is some(ending) and ending.candidates.has(candidate)
 }
 
 // One of a specimen's features, and two species that it might tell apart.
@@ -48,8 +48,8 @@ spec fn is_decisive(plants: Flora, contrast: Contrast) -> Bool {
 spec fn lists_together(features: [Feature], key: Key, contrast: Contrast) -> Bool {
   contrast.one != contrast.other
     and ending_for(features, key, contrast.specimen) is some(ending)
-    and ending.species.has(contrast.one)
-    and ending.species.has(contrast.other)
+    and ending.candidates.has(contrast.one)
+    and ending.candidates.has(contrast.other)
 }
 
 // Says whether all that's missing from the specimen is missing from the key too.
@@ -75,7 +75,7 @@ pub spec fn couplet_count(key: Key) -> Int {
 spec fn is_whole(plants: Flora, lacks: [Lack], group: Group, key: Key) -> Bool {
   match key {
     :ending(ending) => next_question(plants, lacks, group) is none
-      and ending.species == group.species
+      and ending.candidates == group.candidates
       and ending.differences == differences.among(plants, lacks, group)
     :couplet(at, first, second) => {
       question = next_question(plants, lacks, group) else return false
@@ -153,11 +153,11 @@ fn grow(plants: Flora, lacks: [Lack], take group: Group, edit room: Room) -> Key
   }
 
   claim every specimen: Specimen {
-    every species: Size {
+    every candidate: Size {
       if result is some(key)
           and is_for(plants.features, lacks, specimen)
-          and is_possible(plants, old group, specimen, species) {
-        identifies(plants.features, key, specimen, species)
+          and is_possible(plants, old group, specimen, candidate) {
+        identifies(plants.features, key, specimen, candidate)
       }
     }
   }
@@ -190,7 +190,7 @@ fn grow(plants: Flora, lacks: [Lack], take group: Group, edit room: Room) -> Key
 }
 
 fn ending_with(plants: Flora, lacks: [Lack], group: Group) -> Ending {
-  Ending { species: group.species, differences: differences.among(plants, lacks, group) }
+  Ending { candidates: group.candidates, differences: differences.among(plants, lacks, group) }
 }
 
 // A question that ruled nothing out would be asked again and again, so the chooser's is checked.
@@ -227,12 +227,12 @@ fn branch(plants: Flora, group: Group, at: Size, offered: [Range]) -> Branch {
   }
 
   claim every specimen: Specimen {
-    every species: Size {
-      if is_possible(plants, group, specimen, species)
+    every candidate: Size {
+      if is_possible(plants, group, specimen, candidate)
           and shows(plants.features, specimen, at)
           and holds(offered, specimen.values[at]) {
         holds(result.values, specimen.values[at])
-          and is_possible(plants, result.group, specimen, species)
+          and is_possible(plants, result.group, specimen, candidate)
       }
     }
   }

@@ -27,7 +27,7 @@ fn outline_of(descriptions: [Str], lacks: [Lack] = []) -> Text {
 
 fn outline(features: [Feature], key: Key) -> Text {
   match key {
-    :ending(ending) => ending.species.map(at => "{Char(u8(at) + 'a')}").join("+")
+    :ending(ending) => ending.candidates.map(at => "{Char(u8(at) + 'a')}").join("+")
     :couplet(at, first, second) => {
       "{features[at].name}({outline(features, first.next)}, {outline(features, second.next)})"
     }

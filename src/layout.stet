@@ -30,7 +30,7 @@ pub fn key_text(plants: Flora, tree: Key, style: Style) -> Text {
 // Every line but the first starts in the column of the "or".
 fn ending_text(plants: Flora, edit writer: Writer, ending: Ending, or_column: Int) -> Text {
   new_line = "\n{" ".repeat(or_column)}"
-  in_order = ending.species.sorted_by(at => plants.species[at].name[..])
+  in_order = ending.candidates.sorted_by(at => plants.species[at].name[..])
   names = in_order.map(at => writer.write(at)).join("{new_line}or ")
   if ending.differences.is_empty() { return names }
 

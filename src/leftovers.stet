@@ -11,8 +11,8 @@ import ./values { Value, Values, holds, share_a_value }
 
 // Says whether a feature tells no two candidates apart, whatever specimen has come this far.
 pub spec fn is_settled(plants: Flora, group: Group, at: Size) -> Bool {
-  every one in group.species {
-    every other in group.species {
+  every one in group.candidates {
+    every other in group.candidates {
       every specimen: Specimen {
         if has_come_to(plants.features, group, specimen)
             and plants.species.get(one) is some(a)
@@ -31,7 +31,7 @@ pub fn question(plants: Flora, lacks: [Lack], group: Group) -> Question? {
     not is_missing(plants.features, lacks, found.feature)
       and found.feature < plants.features.size
       and is_divided(plants, group, found.feature, found.first)
-      and any species in group.species { has_parts(plants, group, species, found.feature) }
+      and any candidate in group.candidates { has_parts(plants, group, candidate, found.feature) }
   }
 
   claim if result is none {
@@ -40,7 +40,7 @@ pub fn question(plants: Flora, lacks: [Lack], group: Group) -> Question? {
     }
   }
 
-  if group.species.size < 2 { return none }
+  if group.candidates.size < 2 { return none }
 
   features = plants.features
   censuses = survey.take_censuses(plants, lacks, group, :askable)
@@ -82,7 +82,7 @@ fn ruling_lead(plants: Flora, group: Group, at: Size, census: Census) -> Values?
   claim if result is none { is_settled(plants, group, at) }
   claim if result is some(lead) {
     is_divided(plants, group, at, lead)
-      and any species in group.species { has_parts(plants, group, species, at) }
+      and any candidate in group.candidates { has_parts(plants, group, candidate, at) }
   }
 
   other = ruled_out(group, at, census, plants.features[at].has_states()) else {
@@ -101,7 +101,7 @@ spec fn all_agree(group: Group, at: Size, census: Census, has_states: Bool) -> B
   every one, _ in census {
     every other, _ in census {
       share_a_value(one.values, other.values) and every value: Value {
-        if has_states and one.is_stated and holds(one.values, value) and group.leaves(at, value) {
+        if has_states and one.is_stated and holds(one.values, value) and group.admits(at, value) {
           holds(other.values, value)
         }
       }
@@ -115,7 +115,7 @@ fn ruled_out(group: Group, at: Size, census: Census, has_states: Bool) -> Fact? 
   claim if result is some(other) {
     (any whole, _ in census { survey.reduces(group, at, whole, other) }) and any one, _ in census {
       any value: Value {
-        holds(one.values, value) and group.leaves(at, value) and not holds(other.values, value)
+        holds(one.values, value) and group.admits(at, value) and not holds(other.values, value)
       }
     }
   }

@@ -96,7 +96,7 @@ fn add_couplets(
     :couplet(feature, first, second) => {
       number = couplets.size + 1
       kind = features[feature].kind
-      unset = Destination.ending(Ending { species: [], differences: [] })
+      unset = Destination.ending(Ending { candidates: [], differences: [] })
       couplets.push(Couplet {
         number,
         from,

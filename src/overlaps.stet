@@ -71,8 +71,9 @@ fn is_worth_a_couplet(kind: Kind, own: [Range], whole: [Range]) -> Bool {
 fn is_a_quarter(some_of: Int, whole: Int) -> Bool { some_of > 0 and 4 * some_of >= whole }
 
 fn is_unknown_for_some(plants: Flora, group: Group, at: Size) -> Bool {
-  group.species.any(species => {
-    not plants.species[species].facts.has(at) and candidates.counts_for(plants, group, species, at)
+  group.candidates.any(candidate => {
+    not plants.species[candidate].facts.has(at)
+      and candidates.counts_for(plants, group, candidate, at)
   })
 }
 

@@ -20,7 +20,7 @@ type Numbers = List<Int>
 data Said { text: Text, numbers: Numbers }
 
 // It has something to say for each scale.
-data Plant { species: Size, said: List<Said> }
+data Plant { position: Size, said: List<Said> }
 
 fn Scale.numbers(self, low: Int, high: Int) -> Numbers {
   List.filled_by((high - low) * @steps + 1, step => low * @steps + step)
@@ -53,7 +53,7 @@ fn random_said(scale: Scale, edit rng: random.Rng) -> Said {
 
 // The species choose among a few descriptions, so they often have the same one.
 fn random_plants(edit rng: random.Rng) -> List<Plant> {
-  var plants = List.filled_by(2 + rng.below(5), species => Plant { species, said: [] })
+  var plants = List.filled_by(2 + rng.below(5), position => Plant { position, said: [] })
   for scale in Scale.all {
     choices = List.filled_by(1 + rng.below(4), _ => random_said(scale, edit rng))
     for edit plant in plants { plant.said.push(choices[rng.below(choices.size)]) }
@@ -65,7 +65,7 @@ fn random_plants(edit rng: random.Rng) -> List<Plant> {
 fn file_for(plants: [Plant]) -> Text {
   var text = Scale.all.map(scale => "{scale.declaration}\n").join("") + "genus X\n"
   for plant in plants {
-    text.add("species X {plant.species}\n")
+    text.add("species X {plant.position}\n")
     for at, scale in Scale.all { text.add("  {scale.name}: {plant.said[at].text}\n") }
   }
 
@@ -116,7 +116,7 @@ fn after_lead(plants: [Plant], at: Size, lead: Values) -> List<Plant> {
 fn check_couplets(tree: Key, plants: [Plant]) {
   match tree {
     :ending(ending) => {
-      expect ending.species == plants.map(plant => plant.species)
+      expect ending.candidates == plants.map(plant => plant.position)
       for at, scale in Scale.all {
         expect not has_a_gap(described(plants, at))
         expect worth_splitting(scale, described(plants, at)) == []

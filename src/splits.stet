@@ -48,12 +48,12 @@ pub fn of_numbers(tally: Tally) -> Split? {
 
 // Tries a cut between each species' highest value and the next value at which a species starts.
 fn best_cut(tally: Tally) -> Split {
-  starts = tally.map((set, species) => (set[0].low, species)).sorted()
-  ends = tally.map((set, species) => (set[set.size - 1].high, species)).sorted()
+  starts = tally.map((set, species_count) => (set[0].low, species_count)).sorted()
+  ends = tally.map((set, species_count) => (set[set.size - 1].high, species_count)).sorted()
   var best = Split { first: [] }, next = 0
-  var only_first = 0, only_second = starts.sum(((_, species)) => species)
-  for (below, species) in ends {
-    only_first += species
+  var only_first = 0, only_second = starts.sum(((_, species_count)) => species_count)
+  for (below, species_count) in ends {
+    only_first += species_count
     while next < starts.size and starts[next].0 <= below {
       only_second -= starts[next].1
       next += 1
@@ -94,11 +94,11 @@ fn keep_better(edit best: Split, take other: Split) {
 // The ranges of `first` have to be merged.
 fn split_at(tally: Tally, first: [Range]) -> Split {
   var split = Split { first }
-  for set, species in tally {
+  for set, species_count in tally {
     if not values.overlap(set, first) {
-      split.only_second += species
+      split.only_second += species_count
     } else if values.is_inside(set, first) {
-      split.only_first += species
+      split.only_first += species_count
     }
   }
 

@@ -7,15 +7,16 @@ import ./values { Value, holds }
 // How many of the candidates that count for a feature have each fact about it, whatever the leads.
 pub type Census = Map<Fact, Int>
 
-// Says whether a species counts for a feature, and has this fact about it.
-pub spec fn has_fact(plants: Flora, group: Group, species: Size, at: Size, fact: Fact) -> Bool {
-  has_parts(plants, group, species, at) and plants.species[species].facts.get(at) == fact
+// Says whether a candidate counts for a feature, and has this fact about it.
+pub spec fn has_fact(plants: Flora, group: Group, candidate: Size, at: Size, fact: Fact) -> Bool {
+  has_parts(plants, group, candidate, at) and plants.species[candidate].facts.get(at) == fact
 }
 
 // Says whether a census has the facts of just the candidates that count for a feature.
 pub spec fn is_census(plants: Flora, group: Group, at: Size, census: Census) -> Bool {
   every fact: Fact {
-    census.has(fact) == any species in group.species { has_fact(plants, group, species, at, fact) }
+    census.has(fact)
+      == any candidate in group.candidates { has_fact(plants, group, candidate, at, fact) }
   }
 }
 
@@ -38,17 +39,17 @@ pub fn take_censuses(plants: Flora, lacks: [Lack], group: Group, scope: Scope) -
   wanted =
     List.filled_by(features.size, at => flora.may_ask(features, lacks, at) == (scope is :askable))
   var censuses = List.filled(features.size, Census())
-  for done, species in group.species {
+  for done, candidate in group.candidates {
     invariant censuses.size == features.size
     invariant every at, census in censuses {
       every fact: Fact {
         census.has(fact)
           == (wanted[at]
-            and any one in group.species[..done] { has_fact(plants, group, one, at, fact) })
+            and any one in group.candidates[..done] { has_fact(plants, group, one, at, fact) })
       }
     }
 
-    add_to_censuses(edit censuses, wanted, plants, group, species)
+    add_to_censuses(edit censuses, wanted, plants, group, candidate)
   }
 
   censuses
@@ -59,7 +60,7 @@ fn add_to_censuses(
   wanted: [Bool],
   plants: Flora,
   group: Group,
-  species: Size,
+  candidate: Size,
 ) {
   require wanted.size == censuses.size
   claim censuses.size == (old censuses).size
@@ -67,11 +68,11 @@ fn add_to_censuses(
     every fact: Fact {
       census.has(fact)
         == ((old censuses)[at].has(fact)
-          or (wanted[at] and has_fact(plants, group, species, at, fact)))
+          or (wanted[at] and has_fact(plants, group, candidate, at, fact)))
     }
   }
 
-  facts = plants.species[species].facts
+  facts = plants.species[candidate].facts
   for at, fact in facts {
     invariant every feature, census in censuses {
       every known: Fact {
@@ -79,11 +80,11 @@ fn add_to_censuses(
           == ((old censuses)[feature].has(known)
             or (not _rest.has(feature)
               and wanted[feature]
-              and has_fact(plants, group, species, feature, known)))
+              and has_fact(plants, group, candidate, feature, known)))
       }
     }
 
-    if wanted[at] and candidates.counts_for(plants, group, species, at) {
+    if wanted[at] and candidates.counts_for(plants, group, candidate, at) {
       censuses[at].increment(fact)
     }
   }
@@ -92,7 +93,7 @@ fn add_to_censuses(
 // Says whether one fact is what the leads so far leave of another.
 pub spec fn reduces(group: Group, at: Size, whole: Fact, left: Fact) -> Bool {
   left.is_stated == whole.is_stated and every value: Value {
-    holds(left.values, value) == (holds(whole.values, value) and group.leaves(at, value))
+    holds(left.values, value) == (holds(whole.values, value) and group.admits(at, value))
   }
 }
 

@@ -7,15 +7,15 @@ pub proof fn breadth_falls(plants: Flora, group: Group, at: Size, lead: [Range],
   claim breadth(left, plants.features.size) < breadth(group, plants.features.size)
 
   prove every lost: Value {
-    if group.leaves(at, lost) and not holds(lead, lost) {
+    if group.admits(at, lost) and not holds(lead, lost) {
       feature_breadth(left, at) < feature_breadth(group, at)
     }
   } by {
     sum_less(
       range_list(0, values.unlimited + 1),
       lost,
-      value => if left.leaves(at, value) { 1 } else { 0 },
-      value => if group.leaves(at, value) { 1 } else { 0 },
+      value => if left.admits(at, value) { 1 } else { 0 },
+      value => if group.admits(at, value) { 1 } else { 0 },
     )
   }
 
@@ -45,14 +45,14 @@ pub proof fn unknown_has_every_value(
 }
 
 // The leads so far haven't ruled out a part that the specimen has.
-pub proof fn leaves_its_parts(features: [Feature], group: Group, specimen: Specimen, at: Size) {
+pub proof fn admits_its_parts(features: [Feature], group: Group, specimen: Specimen, at: Size) {
   decreases at
   require has_come_to(features, group, specimen) and shows(features, specimen, at)
   claim every part: Size {
-    if is_on(features, at, part) { group.leaves(part, present) }
+    if is_on(features, at, part) { group.admits(part, present) }
   }
 
-  if features[at].part is some(part) { leaves_its_parts(features, group, specimen, part) }
+  if features[at].part is some(part) { admits_its_parts(features, group, specimen, part) }
 }
 
 proof fn sum_less(xs: [Int], at: Int, f: fn(Int) -> Int, g: fn(Int) -> Int) {

@@ -7,8 +7,8 @@ proof fn settles(plants: Flora, group: Group, at: Size, census: Census) {
   require all_agree(group, at, census, plants.features[at].has_states())
   claim is_settled(plants, group, at)
 
-  prove every one in group.species {
-    every other in group.species {
+  prove every one in group.candidates {
+    every other in group.candidates {
       every specimen: Specimen {
         if has_come_to(plants.features, group, specimen)
             and plants.species.get(one) is some(a)
@@ -24,7 +24,7 @@ proof fn settles(plants: Flora, group: Group, at: Size, census: Census) {
     } else if not a.facts.has(at) {
       candidates.unknown_has_every_value(plants.features, b, a, at)
     } else if tells_apart(plants.features, specimen, at, a, b) {
-      candidates.leaves_its_parts(plants.features, group, specimen, at)
+      candidates.admits_its_parts(plants.features, group, specimen, at)
 
       // So both candidates count, and their facts are among those that agree.
       prove has_fact(plants, group, one, at, a.facts[at]) and census.has(a.facts[at])
