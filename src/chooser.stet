@@ -3,8 +3,8 @@
 import ./candidates { Group }
 import ./flora { Features, Flora, Kind, Lack, is_missing }
 import ./overlaps
-import ./splits { Split, Tally }
-import ./survey { Census }
+import ./splits { Split }
+import ./survey { Census, Tally }
 import ./values { Values }
 
 // The first lead has these values of the feature, and the second lead has the others.
@@ -55,12 +55,7 @@ fn best_offer(
 fn separate(kind: Kind, group: Group, at: Size, census: Census) -> Offer? {
   if census.size < 2 { return none }
 
-  var tally = Tally()
-  for fact, species_count in census {
-    tally.get_or_insert(group.left_of(at, fact.values), 0) += species_count
-  }
-
-  split = try best_split(kind, tally)
+  split = try best_split(kind, survey.tally(group, at, census))
   Offer {
     first: split.first,
     worth: usefulness(split, group.candidates.size),

@@ -1,8 +1,6 @@
 // Finds the best way to divide one feature's values between two leads.
+import ./survey { Tally }
 import ./values { Range, Value, Values }
-
-// How many species have each set of values. Each set's ranges are in order.
-pub type Tally = Map<Values, Int>
 
 // The species that aren't counted here vary, and go down both leads.
 pub data Split {

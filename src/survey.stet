@@ -2,10 +2,25 @@
 // out, since it has every value, and so can't be told from any other by that feature.
 import ./candidates { Group, has_parts }
 import ./flora { Fact, Feature, Flora, Lack, is_missing }
-import ./values { Value, holds }
+import ./values { Value, Values, holds }
 
 // How many of the candidates that count for a feature have each fact about it, whatever the leads.
+// It has whole facts, since whether species may share an ending depends on all that their
+// descriptions give, and on whether that's stated or only implied.
 pub type Census = Map<Fact, Int>
+
+// How many candidates have each set of values left. A split only depends on that, so facts that a
+// census keeps apart are counted together here. Each set's ranges are in order.
+pub type Tally = Map<Values, Int>
+
+pub fn tally(group: Group, at: Size, census: Census) -> Tally {
+  var counts = Tally()
+  for fact, species_count in census {
+    counts.get_or_insert(group.left_of(at, fact.values), 0) += species_count
+  }
+
+  counts
+}
 
 // Says whether a candidate counts for a feature, and has this fact about it.
 pub spec fn has_fact(plants: Flora, group: Group, candidate: Size, at: Size, fact: Fact) -> Bool {
