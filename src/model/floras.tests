@@ -1,6 +1,7 @@
 // Draws small floras for the tests that use a model, and writes them out as files.
 import random
-import ../flora
+import ../editions
+import ../flora { Edition, Flora }
 
 pub table Sort | keyword: Str | details: Str {
   part         | "part"       | ""
@@ -175,4 +176,11 @@ pub fn random_lacks(traits: [Trait], edit rng: random.Rng) -> List<Text> {
   var lacks = List<Text>()
   for _ in 0..=rng.below(3) { lacks.push(names[rng.below(names.size)]) }
   lacks
+}
+
+pub const usual_keys = ["main", "flowerless"]
+
+// Returns the key that these options ask for.
+pub fn edition_for(plants: Flora, only: Str, without: [Text]) -> Edition {
+  editions.chosen(plants, only, without) else panic("a key was named")
 }
