@@ -23,13 +23,18 @@ pub fn Sort.phrases(self) -> List<Str> {
   }
 }
 
+// No sort has more phrases than this, so a Pick can reach any of them.
+const most_phrases = 12
+
+expect Sort.all.all(sort => sort.phrases().size <= most_phrases)
+
 // A part or a feature. `parts` names the part that it's on, the part which that is on, and so on.
 pub data Trait {
   name: Text,
   sort: Sort,
   parts: List<Text> = [],
   is_marked_floral: Bool = false,
-  phrase_count: Int = 12,
+  phrase_count: Int = most_phrases,  // Its descriptions only use this many of its sort's phrases.
 }
 
 // With few traits and few phrases, species often overlap.
@@ -61,20 +66,26 @@ pub fn random_traits(edit rng: random.Rng) -> List<Trait> {
 }
 
 pub const most_traits = 8
+const most_plants = 8
 
-pub type Pick = Int where 0 <= it < 12
+// Chooses one of a trait's phrases, counting round again if it has fewer.
+pub type Pick = Int where 0 <= it < most_phrases
+
+fn random_pick(edit rng: random.Rng) -> Pick { rng.below(most_phrases) }
+
 pub type Said = nothing | unknown | one(Pick) | two(Pick, Pick)
 pub type Genus = Int where 0 <= it < 2
+pub type Position = Int where 0 <= it < most_plants
 
 // It's a variety only if `variety_of` is the position of an earlier plant, and then it has that
 // one's genus.
-pub data Plant { genus: Genus, said: [Said; most_traits], variety_of: Pick? = none }
+pub data Plant { genus: Genus, said: [Said; most_traits], variety_of: Position? = none }
 
 pub data World {
   eases: [flora.Ease; most_traits],
   genera: [[Said; most_traits]; 2],
   plants: List<Plant>,
-} where 1 <= plants.size <= 8
+} where 1 <= plants.size <= most_plants
 
 // The text after the colon, by the name of each trait that's mentioned.
 pub type Written = Map<Text, Text>
@@ -148,7 +159,7 @@ pub fn full_world(traits: [Trait], edit rng: random.Rng) -> World {
   var genera = [[Said.nothing; most_traits]; 2]
   for at in 0..traits.size { eases[at] = flora.Ease.all[rng.below(3)] }
   for edit genus in genera { genus = random_description(traits, edit rng) }
-  for _ in 0..2 + rng.below(7) {
+  for _ in 0..2 + rng.below(most_plants - 1) {
     plants.push(Plant { genus: rng.below(2), said: random_description(traits, edit rng) })
   }
 
@@ -158,12 +169,15 @@ pub fn full_world(traits: [Trait], edit rng: random.Rng) -> World {
 fn random_description(traits: [Trait], edit rng: random.Rng) -> [Said; most_traits] {
   var description = [Said.nothing; most_traits]
   for at, feature in traits {
-    // A part is mostly present, or there would be little else to describe.
-    description[at] = match rng.below(12) {
+    twelfth = rng.below(12)
+    description[at] = match twelfth {
       0..=2 => :nothing
       3 => :unknown
-      4..=7 => :two(rng.below(12), rng.below(12))
-      else => :one(if feature.sort is :part and rng.below(3) > 0 { 0 } else { rng.below(12) })
+      4..=7 => :two(random_pick(edit rng), random_pick(edit rng))
+
+      // A part is mostly present, or there would be little else to describe.
+      _ if feature.sort is :part and rng.below(3) > 0 => :one(0)
+      else => :one(random_pick(edit rng))
     }
   }
 

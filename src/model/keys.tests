@@ -54,13 +54,61 @@ fn may_show(batch: Batch, feature: Trait) -> Bool {
 // A printed key, the traits that its specimens can show, and all the specimens of each species.
 data Trial {
   leads: List<Printed>,
+  has_couplets: Bool,
+  traits: List<Trait>,
   visible: List<Trait>,
   everyone: List<Described>,
   specimens: Map<Text, Batch>,
 }
 
-// Takes the specimens through a couplet, and adds the ones that end at each lead, by its position.
-fn Trial.follow(self, couplet: Int, batch: Batch, edit arrivals: List<(Int, Batch)>) {
+// Has the program print a key, and gathers the specimens to try on it.
+fn Trial.new(traits: [Trait], world: World, only: Str, without: [Text]) -> Trial {
+  plants = parser.parse(world.file(traits))
+  page = document.one_key(plants, edition_for(plants, only, without), Int.max_value())
+  has_couplets = not page.contains("No choices")
+  leads = if has_couplets { read_leads(page) } else { [read_only_ending(page)] }
+
+  lacked: List<Text> = if only == "flowerless" { without + ["flowers"] } else { without }
+  visible = traits.filter(feature => not is_missing(traits, feature, lacked))
+  everyone = world.described(traits)
+  all = all_specimens(visible, everyone, leads)
+  specimens = Map.of(everyone, species => (species.name, fitting(traits, visible, species, all)))
+  Trial { leads, has_couplets, traits, visible, everyone, specimens }
+}
+
+// Returns specimens for all that the descriptions or the leads say of the visible traits.
+fn all_specimens(visible: [Trait], everyone: [Described], leads: [Printed]) -> Batch {
+  readings = leads.map(lead => lead.reading())
+  Map.of(visible, feature => {
+    printed = readings.filter(reading => reading.0 == feature.name).map(reading => reading.1)
+    described = everyone.filter_map(species => species.says(feature))
+    (feature.name, observations(feature.sort, printed + described))
+  })
+}
+
+// Returns those of a batch that fit a species.
+fn fitting(traits: [Trait], visible: [Trait], species: Described, batch: Batch) -> Batch {
+  Map.of(visible, feature => {
+    (feature.name, batch[feature.name].filter(seen => allows(traits, species, feature, seen)))
+  })
+}
+
+// The specimens that end at one lead, by the name of their species.
+type Arrivals = Map<Text, Batch>
+
+// Takes each species' specimens through the key, and returns the ones that end at each lead.
+fn Trial.walk(self) -> List<Arrivals> {
+  var reached = List.filled(@leads.size, Arrivals())
+  for name, batch in @specimens {
+    if @has_couplets { @follow(1, name, batch, edit reached) } else { reached[0][name] = batch }
+  }
+
+  reached
+}
+
+// Takes some of a species' specimens from a couplet to their endings. They have to be able to
+// answer each question on the way.
+fn Trial.follow(self, couplet: Int, species: Str, batch: Batch, edit reached: List<Arrivals>) {
   pair = [2 * couplet - 2, 2 * couplet - 1]
   name = @leads[pair[0]].reading().0
   expect @leads[pair[1]].reading().0 == name
@@ -80,15 +128,17 @@ fn Trial.follow(self, couplet: Int, batch: Batch, edit arrivals: List<(Int, Batc
     rest[name] = sides[side]
     if @leads[at].to[0].to_int() is some(next) {
       expect next > couplet
-      @follow(next, rest, edit arrivals)
+      @follow(next, species, rest, edit reached)
     } else {
-      arrivals.push((at, rest))
+      // A key is a tree, so there's only one way to each lead.
+      expect not reached[at].has(species)
+      reached[at][species] = rest
     }
   }
 }
 
 // Checks the names that a batch of specimens is given, against rule 4 in NOTES.md.
-fn Trial.check_ending(self, names: [Text], batch: Batch) {
+fn Trial.check_sharing(self, names: [Text], batch: Batch) {
   for feature in @visible {
     if not may_show(batch, feature) { continue }
     named = @everyone.filter(species => {
@@ -111,115 +161,86 @@ fn Trial.check_ending(self, names: [Text], batch: Batch) {
 
 // Returns what an ending should say that its species differ in. `arrived` has each one's specimens
 // that get there, and so knows which of the visible parts the leads above have ruled out.
-fn Trial.differences(self, traits: [Trait], arrived: Map<Text, Batch>) -> Text {
-  missing = traits.filter(feature => not @visible.has(feature))
+fn Trial.differences(self, arrived: Arrivals) -> Text {
+  missing = @traits.filter(feature => not @visible.has(feature))
   differing = missing.filter(feature => {
-    parts = traits.filter(part => feature.parts.has(part.name))
+    parts = @traits.filter(part => feature.parts.has(part.name))
     counted = @everyone.filter(species => {
       batch = arrived.get(species.name) else return false
       parts.all(part => {
-        seen = batch.get(part.name) else return allows(traits, species, part, "present")
+        seen = batch.get(part.name) else return allows(@traits, species, part, "present")
         seen.has("present")
       })
     })
 
     possible = observations(feature.sort, counted.filter_map(species => species.says(feature)))
     allowed =
-      counted.map(species => possible.filter(seen => allows(traits, species, feature, seen)))
+      counted.map(species => possible.filter(seen => allows(@traits, species, feature, seen)))
     allowed.any(one => allowed.any(other => not one.any(seen => other.has(seen))))
   })
 
   differing.map(feature => feature.name).join(", ")
 }
 
-fn check_key(traits: [Trait], world: World, only: Str, without: [Text] = []) {
-  plants = parser.parse(world.file(traits))
-  page = document.one_key(plants, edition_for(plants, only, without), Int.max_value())
-  everyone = world.described(traits)
-  has_couplets = not page.contains("No choices")
-  leads = if has_couplets { read_leads(page) } else { [read_only_ending(page)] }
-
-  lacked: List<Text> = if only == "flowerless" { without + ["flowers"] } else { without }
-  visible = traits.filter(feature => not is_missing(traits, feature, lacked))
-  readings = leads.map(lead => lead.reading())
-  all_specimens = Map.of(visible, feature => {
-    printed = readings.filter(reading => reading.0 == feature.name).map(reading => reading.1)
-    described = everyone.filter_map(species => species.says(feature))
-    (feature.name, observations(feature.sort, printed + described))
-  })
-
-  specimens = Map.of(
-    everyone,
-    species => (
-      species.name,
-      Map.of(visible, feature => {
-        (
-          feature.name,
-          all_specimens[feature.name].filter(seen => allows(traits, species, feature, seen)),
-        )
-      }),
-    ),
-  )
-
-  trial = Trial { leads, visible, everyone, specimens }
-  var reached = List.filled(leads.size, Map<Text, Batch>())
-  for name, batch in specimens {
-    var arrivals = List<(Int, Batch)>()
-    if has_couplets { trial.follow(1, batch, edit arrivals) } else { arrivals.push((0, batch)) }
-    for (ending, arrived) in arrivals {
-      expect leads[ending].to.has(name)
-      reached[ending][name] = arrived
-      trial.check_ending(leads[ending].to, arrived)
-    }
+// Checks what's printed after a lead, given the specimens that end there.
+fn Trial.judge(self, lead: Printed, arrived: Arrivals) {
+  for name, batch in arrived {
+    expect lead.to.has(name)
+    @check_sharing(lead.to, batch)
   }
 
-  for at, lead in leads {
-    // No name is printed where none of that species' specimens could arrive.
-    for name in lead.to { expect name.to_int() is not none or reached[at].has(name) }
-    expect lead.differences == trial.differences(traits, reached[at])
-  }
+  // No name is printed where none of that species' specimens could arrive.
+  for name in lead.to { expect name.to_int() is not none or arrived.has(name) }
+  expect lead.differences == @differences(arrived)
+}
+
+// A key is sound if each specimen that fits a species can answer every question on its way, and is
+// given that species, none that rule 4 excludes, and the right `differ in` line.
+fn expect_sound_key(traits: [Trait], world: World, only: Str, without: [Text] = []) {
+  trial = Trial(traits, world, only, without)
+  for at, arrived in trial.walk() { trial.judge(trial.leads[at], arrived) }
 }
 
 test "every specimen that fits a species is led to it, and to none that rule 4 excludes" (
   world: World,
 ) {
   set_time_limit(120s)
-  for only in usual_keys { check_key(usual_traits(), world, only) }
+  for only in usual_keys { expect_sound_key(usual_traits(), world, only) }
 }
 
-test "the same holds of 500 fuller floras" {
+test "the usual keys of 500 well-described floras are sound" {
   set_time_limit(120s)
   traits = usual_traits()
   for seed in 0..500 {
     var rng = random.new(seed)
     world = full_world(traits, edit rng)
-    for only in usual_keys { check_key(traits, world, only) }
+    for only in usual_keys { expect_sound_key(traits, world, only) }
   }
 }
 
-test "the same holds whatever parts and features are declared" (seed: Int) {
+test "the usual keys are sound, whatever parts and features are declared" (seed: Int) {
   set_time_limit(120s)
   var rng = random.new(seed)
   traits = random_traits(edit rng)
   world = full_world(traits, edit rng)
-  for only in usual_keys { check_key(traits, world, only) }
+  for only in usual_keys { expect_sound_key(traits, world, only) }
 }
 
-test "the same holds of varieties, and of their own varieties" (seed: Int) {
+test "the usual keys are sound for varieties, and for their own varieties" (seed: Int) {
   set_time_limit(120s)
   var rng = random.new(seed)
   traits = random_traits(edit rng)
   var world = full_world(traits, edit rng)
   for at in 1..world.plants.size { world.plants[at].variety_of = rng.below(at + 1) }
-  for only in usual_keys { check_key(traits, world, only) }
+  for only in usual_keys { expect_sound_key(traits, world, only) }
 }
 
-test "the same holds whatever is missing, in 1,000 floras" {
+test "a key is sound whatever is missing from it, in 1,000 floras" {
   set_time_limit(120s)
   for seed in 0..1000 {
     var rng = random.new(seed)
     traits = if seed % 2 == 0 { usual_traits() } else { random_traits(edit rng) }
     world = full_world(traits, edit rng)
-    check_key(traits, world, usual_keys[rng.below(2)], random_lacks(traits, edit rng))
+    expect_sound_key(traits, world, usual_keys[rng.below(2)], random_lacks(traits, edit rng))
   }
 }
