@@ -1,4 +1,4 @@
-import ./parser
+import ./fixtures { flora_of }
 
 const glossary = """
   part flowers on plant
@@ -6,18 +6,11 @@ const glossary = """
   feature colour on petals: red, white, blue
   measure length on petals: mm
   feature habit on plant: herb, shrub
-  genus X
 
   """
 
-// Takes each species' statements with semicolons between them.
 fn floral_differences(descriptions: [Str]) -> Text {
-  var text = copy glossary
-  for at, statements in descriptions {
-    text.add("species X {at}\n {statements.replace(";", "\n")}\n")
-  }
-
-  plants = parser.parse(text)
+  plants = flora_of(glossary, descriptions)
   found = among(plants, [:flowers], candidates.everyone(plants))
   found.map(at => plants.features[at].name).join(", ")
 }

@@ -1,3 +1,4 @@
+import ./fixtures { problems_in }
 import ./parser
 
 // The features' positions are 0 to 3, and the next line is line 5.
@@ -13,14 +14,6 @@ const species = "\ngenus A\nspecies A b"
 
 fn declared_by(lines: Str) -> List<Edition> {
   parser.parse(glossary + lines + species).editions[2..]
-}
-
-fn problem_in(lines: Str) -> Text {
-  _ = declared_by(lines) catch invalid {
-    return invalid.problems.map(problem => "{problem.line}: {problem.message}").join("\n")
-  }
-
-  "no mistake"
 }
 
 test "keys are declared in order, each with what it does without" {
@@ -49,28 +42,30 @@ test "a malformed line is quoted" {
     "key young without fruits, , catkins",
   )
 
-  expect problem_in(line) == "5: expected 'key NAME without PART, PART', but found '{line}'"
-  expect problem_in("key") == "5: expected 'key NAME without PART, PART'"
+  expect problems_in(glossary + line)
+    == ["5: expected 'key NAME without PART, PART', but found '{line}'"]
+  expect problems_in(glossary + "key") == ["5: expected 'key NAME without PART, PART'"]
 }
 
 test "a key only lists what's declared above it, and reading stops if it doesn't" {
-  expect problem_in("key bare without fruits, leaves\npart leaves on plant\npart leaves on plant")
-    == "5: no part or feature called 'leaves' has been declared"
-  expect problem_in("key bare without fruits or catkins")
-    == "5: no part or feature called 'fruits or catkins' has been declared"
-  expect problem_in("key bare without Plant")
-    == "5: 'Plant' means the whole plant, and can't be missing"
+  expect problems_in(
+    glossary + "key bare without fruits, leaves\npart leaves on plant\npart leaves on plant"
+  ) == ["5: no part or feature called 'leaves' has been declared"]
+  expect problems_in(glossary + "key bare without fruits or catkins")
+    == ["5: no part or feature called 'fruits or catkins' has been declared"]
+  expect problems_in(glossary + "key bare without Plant")
+    == ["5: 'Plant' means the whole plant, and can't be missing"]
 }
 
 test "a key needs a new name" {
   name = each("Main", "flowerless", "YOUNG")
-  expect problem_in("key young without fruits\nkey {name} without catkins")
-    == "6: there's already a key called '{name}'"
+  expect problems_in(glossary + "key young without fruits\nkey {name} without catkins")
+    == ["6: there's already a key called '{name}'"]
 }
 
 test "a statement can't follow a key" {
-  expect problem_in("genus B\nkey young without fruits\n fruits: absent")
-    == "7: an indented line belongs below a genus or a species"
+  expect problems_in(glossary + "genus B\nkey young without fruits\n fruits: absent")
+    == ["7: an indented line belongs below a genus or a species"]
 }
 
 test "--without takes any name that can be declared, however it's spaced" {

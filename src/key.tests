@@ -1,3 +1,4 @@
+import ./fixtures { flora_of, key_of }
 import ./parser
 
 const glossary = """
@@ -10,19 +11,13 @@ const glossary = """
   count number on petals
   feature pollen on flowers (hard): smooth, spiny
   feature sap on plant (easy): clear, milky
-  genus X
 
   """
 
-// Takes each species' statements with semicolons between them, and calls the species a, b, c…
+// Returns the shape of a key, in which the species are called a, b, c…
 fn outline_of(descriptions: [Str], lacks: [Lack] = []) -> Text {
-  var text = copy glossary
-  for at, statements in descriptions {
-    text.add("species X {at}\n {statements.replace(";", "\n")}\n")
-  }
-
-  plants = parser.parse(text)
-  outline(plants.features, build(plants, lacks, usual_limit(plants)) else panic("it's too long"))
+  plants = flora_of(glossary, descriptions)
+  outline(plants.features, key_of(plants, lacks))
 }
 
 fn outline(features: [Feature], key: Key) -> Text {
@@ -238,7 +233,7 @@ test "of two ranges that overlap, each is split off just if a quarter or more is
 }
 
 test "a key may have 10,000 couplets, or ten for each species if that's more" {
-  (species, limit) = each((1, 10_000), (1000, 10_000), (1001, 10_010))
-  names = List.filled_by(species, at => "species X {at}\n").join("")
+  (species_count, limit) = each((1, 10_000), (1000, 10_000), (1001, 10_010))
+  names = List.filled_by(species_count, at => "species X {at}\n").join("")
   expect usual_limit(parser.parse("genus X\n{names}")) == limit
 }

@@ -1,9 +1,9 @@
+import ./fixtures { key_of }
 import ./parser
 
 fn key_for(descriptions: Str) -> Text {
   plants = parser.parse(descriptions)
-  tree = key.build(plants, [], key.usual_limit(plants)) else panic("it's too long")
-  key_text(plants, tree, :full)
+  key_text(plants, key_of(plants), :full)
 }
 
 test "couplets are numbered, long leads wrap, and names that share an ending are stacked" {

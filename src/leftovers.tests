@@ -1,4 +1,4 @@
-import ./parser
+import ./fixtures { flora_of }
 
 const glossary = """
   part flowers on plant
@@ -6,18 +6,11 @@ const glossary = """
   feature habit on plant (hard): herb, shrub
   feature sap on plant: clear, milky
   count stems on plant
-  genus X
 
   """
 
-// Takes each species' statements with semicolons between them.
 fn asked_about(descriptions: [Str], lacks: [Lack] = []) -> Text? {
-  var text = copy glossary
-  for at, statements in descriptions {
-    text.add("species X {at}\n {statements.replace(";", "\n")}\n")
-  }
-
-  plants = parser.parse(text)
+  plants = flora_of(glossary, descriptions)
   found = try question(plants, lacks, candidates.everyone(plants))
   plants.features[found.feature].name
 }

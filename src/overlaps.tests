@@ -1,6 +1,7 @@
 // A model of the quarter rule in README.md. It works on lists of the numbers that a specimen may
 // show, and shares none of the code's arithmetic on ranges.
 import random
+import ./fixtures { key_of }
 import ./key { Key }
 import ./parser
 
@@ -139,9 +140,7 @@ test "overlapping numbers are asked about just when the quarter rule says so" {
   for seed in 0..2000 {
     var rng = random.new(seed)
     plants = random_plants(edit rng)
-    parsed = parser.parse(file_for(plants))
-    tree = key.build(parsed, [], key.usual_limit(parsed)) else panic("it's too long")
-    check_couplets(tree, plants)
+    check_couplets(key_of(parser.parse(file_for(plants))), plants)
   }
 }
 

@@ -1,4 +1,5 @@
 import random
+import ./fixtures { problems_in }
 import ./flora { absent, present }
 import ./phrases
 import ./values { Values }
@@ -17,13 +18,6 @@ fn values_in(lines: Str) -> List<Values> {
   plants = parse(glossary + lines)
   List.filled_by(plants.features.size, at => plants.species[0].values(plants.features, at))
 }
-
-fn problems_in(input: [u8]) -> List<Text> {
-  _ = parse(input) catch invalid { return invalid.problems.map(p => "{p.line}: {p.message}") }
-  []
-}
-
-fn problem_in(lines: Str) -> Text { problems_in(glossary + lines).join("\n") }
 
 test "a species has its genus's features, except where it says otherwise" {
   genus = "genus A\n colour: red\n number: 5\n"
@@ -103,9 +97,11 @@ test "a part is implied by what's described on it, unless it has a statement of 
 
 test "a species may lack a part that its genus describes, but may not describe one that it lacks" {
   expect values_in("genus A\n colour: red\nspecies A b\n petals: absent")[1] == values.only(absent)
-  expect problem_in("genus A\n flowers: absent\nspecies A b\n colour: red")
-    == "8: 'colour' is described, but line 6 says 'flowers: absent'"
-  expect problem_in("genus A\n petals: absent\nspecies A b\n petals: present\n colour: red") == ""
+  expect problems_in(glossary + "genus A\n flowers: absent\nspecies A b\n colour: red")
+    == ["8: 'colour' is described, but line 6 says 'flowers: absent'"]
+  expect problems_in(
+    glossary + "genus A\n petals: absent\nspecies A b\n petals: present\n colour: red"
+  ) == []
 }
 
 test "comments, blank lines, CR LF and a byte-order mark are ignored" {
@@ -123,16 +119,20 @@ test "every bad statement is reported with its line" {
 }
 
 test "reading stops at a bad heading" {
-  expect problem_in("species A b\n color: red") == "5: no genus called 'A' is described above"
-  expect problem_in("genus A b") == "5: a genus's name is one word"
-  expect problem_in("genus A\nspecies b").starts_with("6: expected a full name")
-  expect problem_in("genus A\nspecies A b\nspecies a B") == "7: 'a B' is already described"
-  expect problem_in("genus A\ncolour: red").starts_with("6: expected part, feature")
+  expect problems_in(glossary + "species A b\n color: red")
+    == ["5: no genus called 'A' is described above"]
+  expect problems_in(glossary + "genus A b") == ["5: a genus's name is one word"]
+  expect problems_in(glossary + "genus A\nspecies b")
+    == ["6: expected a full name, as in 'species Viola odorata'"]
+  expect problems_in(glossary + "genus A\nspecies A b\nspecies a B")
+    == ["7: 'a B' is already described"]
+  expect problems_in(glossary + "genus A\ncolour: red")
+    == ["6: expected part, feature, count, measure, key, genus or species, or an indented line"]
 }
 
 test "a statement can't follow a declaration" {
-  expect problem_in("genus A\npart leaves on plant\n colour: red")
-    == "7: an indented line belongs below a genus or a species"
+  expect problems_in(glossary + "genus A\npart leaves on plant\n colour: red")
+    == ["7: an indented line belongs below a genus or a species"]
 }
 
 test "input that isn't a list of species is refused" {
@@ -160,24 +160,30 @@ test "a bad line anywhere in a file is refused, by its number" {
 }
 
 test "a part that's absent can't have anything described on it, at any depth" {
-  expect problem_in("genus A\n number: 5\n flowers: absent\nspecies A b")
-    == "6: 'number' is described, but line 7 says 'flowers: absent'"
-  expect problem_in("genus A\nspecies A b\n flowers: absent\n petals: present\n colour: red")
-    == "8: 'petals' is described, but line 7 says 'flowers: absent'\n"
-      + "9: 'colour' is described, but line 7 says 'flowers: absent'"
-  expect problem_in("genus A\nspecies A b\n flowers: absent\n petals: absent\n colour: unknown")
-    == ""
+  expect problems_in(glossary + "genus A\n number: 5\n flowers: absent\nspecies A b")
+    == ["6: 'number' is described, but line 7 says 'flowers: absent'"]
+  expect problems_in(
+    glossary + "genus A\nspecies A b\n flowers: absent\n petals: present\n colour: red"
+  )
+    == [
+      "8: 'petals' is described, but line 7 says 'flowers: absent'",
+      "9: 'colour' is described, but line 7 says 'flowers: absent'",
+    ]
+  expect problems_in(
+    glossary + "genus A\nspecies A b\n flowers: absent\n petals: absent\n colour: unknown"
+  ) == []
 }
 
 test "a part that's sometimes present can't be on one that's absent" {
-  expect problem_in("genus A\n flowers: absent\nspecies A b\n petals: present or absent")
-    == "8: 'petals' is described, but line 6 says 'flowers: absent'"
+  expect problems_in(
+    glossary + "genus A\n flowers: absent\nspecies A b\n petals: present or absent"
+  ) == ["8: 'petals' is described, but line 6 says 'flowers: absent'"]
 }
 
 test "a line that follows a lone CR isn't lost in a comment or a name" {
   heading = each("species A b  # rare", "species A b")
-  expect problem_in("genus A\n colour: red\n{heading}\r colour: white")
-    == "7: the line has a line break other than LF or CR LF"
+  expect problems_in(glossary + "genus A\n colour: red\n{heading}\r colour: white")
+    == ["7: the line has a line break other than LF or CR LF"]
 }
 
 test "whatever breaks a line, the file is either read the same or refused at that line" {
@@ -259,12 +265,12 @@ test "states are refused for their parentheses just when those don't pair up" (
   var unpaired = signs.join("").replace(", ", "")
   while unpaired.contains("()") { unpaired = unpaired.replace("()", "") }
 
-  declared = problem_in("feature fruit on plant: {states}\ngenus A\nspecies A b")
-  described = problem_in("genus A\nspecies A b\n {each("colour", "petals")}: {states}")
+  declared = problems_in(glossary + "feature fruit on plant: {states}\ngenus A\nspecies A b")
+  described = problems_in(glossary + "genus A\nspecies A b\n {each("colour", "petals")}: {states}")
   if unpaired.is_empty() {
-    expect declared == "" and described.contains("isn't a state")
+    expect declared.is_empty() and described.any(problem => problem.contains("isn't a state"))
   } else {
-    expect declared == "5: the parentheses in '{states}' don't pair up"
-    expect described == "7: the parentheses in '{states}' don't pair up"
+    expect declared == ["5: the parentheses in '{states}' don't pair up"]
+    expect described == ["7: the parentheses in '{states}' don't pair up"]
   }
 }
