@@ -161,7 +161,7 @@ test "a unit or a state may have parentheses of its own" {
   expect mistake_in(:feature, "fruit on plant: nut (hard), berry (soft)") == "no mistake"
 }
 
-test "commas and notes are judged as ever outside a state's parentheses" {
+test "states with parentheses are still refused for a bare comma, a last note or a stray '('" {
   expect mistake_in(:feature, "fruit on plant: nut (dry,thin),berry").starts_with("expected a list")
   expect mistake_in(:feature, "fruit on plant: berry, nut (dry, hard)").starts_with("notes such as")
   expect mistake_in(:feature, "fruit on plant: berry (soft, nut (hard)").contains("parentheses")
