@@ -80,6 +80,16 @@ test "descriptions come from a file or from standard input" {
 
 test "the example's keys are as they're saved" { expect output_of("", meadow) == meadow_keys }
 
+const readme: Str = embed "../README.md"
+const first_example: Str = embed "../examples/violets.flora"
+
+test "README.md shows its first example's file and keys as they are" {
+  for text in [copy first_example, output_of("", first_example)] {
+    indented = text.lines().map(line => "    {line}".trim_end() + "\n").join("")
+    expect readme.contains(indented)
+  }
+}
+
 test "a key that asks nothing about flowers isn't printed twice" {
   expect output_of("", violets.replace("flowers", "shoots"))
     == main_key
